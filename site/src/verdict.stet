@@ -1,0 +1,83 @@
+// What the office concludes from a harvest. This file imports neither the soil nor the wheats'
+// true yields, so a verdict can't depend on them.
+import ./wheat { Wheat, wheat_count }
+
+// Each replicate has a yield for each wheat, in tenths of a bushel per acre.
+pub data Harvest { replicates: List<List<Int>>, is_blocked: Bool }
+
+pub fn Harvest.repeats(self) -> Int { @replicates.size }
+
+// Every wheat has as many plots, so totals compare just as averages do, and need no rounding.
+pub fn Harvest.total(self, wheat: Wheat) -> Int { @replicates.sum(yields => yields[Int(wheat)]) }
+
+// The wheat that beat every other by more than `margin`, if any did.
+fn Harvest.ahead_by(self, margin: Size) -> Wheat? {
+  claim every wheat: Wheat {
+    (result == wheat)
+      == every other: Wheat { other == wheat or @total(wheat) - @total(other) > margin }
+  }
+
+  Wheat.all.first_where(wheat => {
+    Wheat.all.all(other => other == wheat or @total(wheat) > @total(other) + margin)
+  })
+}
+
+// The wheat with the heaviest harvest. There's none after a tie.
+pub fn Harvest.leader(self) -> Wheat? { @ahead_by(0) }
+
+// The total that came second, which is the one that a winner has to clear.
+pub fn Harvest.second_total(self) -> Int {
+  Wheat.all.map(wheat => @total(wheat)).sorted()[wheat_count - 2]
+}
+
+// The verdict. None means that there's no clear winner.
+pub fn Harvest.winner(self) -> Wheat? {
+  claim every wheat: Wheat {
+    (result == wheat)
+      == (@noise() is some(noise)
+        and every other: Wheat { other == wheat or @total(wheat) - @total(other) > noise })
+  }
+
+  // Growers are never sent to a wheat that another matched, or on the word of a single plot.
+  claim if result is some(wheat) {
+    @replicates.size >= 2 and every other: Wheat { other == wheat or @total(other) < @total(wheat) }
+  }
+
+  @ahead_by(try @noise())
+}
+
+// The widest gap between two totals that's put down to chance: the least significant difference,
+// at 5%. It can't be estimated until each wheat has two plots.
+pub fn Harvest.noise(self) -> Size? {
+  claim (result is none) == (@replicates.size < 2)
+
+  if @repeats() < 2 { return none }
+  freedom = (@repeats() - 1) * (if @is_blocked { wheat_count - 1 } else { wheat_count })
+  variance = @unexplained() / F64(freedom)
+  noise = student_t[freedom - 1] * (2.0 * variance * F64(@repeats())).sqrt()
+
+  // Totals are whole numbers, so rounding down changes no verdict.
+  noise.floor().to_int_clamped(0, 1 << 53)
+}
+
+// The sum of the squares of what's left of each yield, once its wheat and any block are allowed
+// for.
+fn Harvest.unexplained(self) -> F64 {
+  averages = Wheat.all.map(wheat => F64(@total(wheat)) / F64(@repeats()))
+  overall = averages.sum() / F64(wheat_count)
+  var squares = 0.0
+  for yields in @replicates {
+    block_effect = if @is_blocked { F64(yields.sum()) / F64(wheat_count) - overall } else { 0.0 }
+    for at, amount in yields {
+      squares += (F64(amount) - averages[at] - block_effect).powi(2)
+    }
+  }
+
+  squares
+}
+
+// The 97.5th percentile of Student's t, for 1 to 28 degrees of freedom. A full field has 28.
+const student_t = [
+  12.706, 4.303, 3.182, 2.776, 2.571, 2.447, 2.365, 2.306, 2.262, 2.228, 2.201, 2.179, 2.160, 2.145,
+  2.131, 2.120, 2.110, 2.101, 2.093, 2.086, 2.080, 2.074, 2.069, 2.064, 2.060, 2.056, 2.052, 2.048,
+]

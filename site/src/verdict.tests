@@ -1,0 +1,66 @@
+// Cricket leads in each of three blocks, whose soils differ by far more than its lead.
+const uneven: List<List<Int>> = [[600, 580, 660, 590], [500, 470, 545, 510], [700, 690, 750, 680]]
+
+// The noise in these two tests comes from a textbook analysis of variance, done separately.
+test "without blocks, uneven ground is noise that hides a lead" {
+  harvest = Harvest { replicates: uneven, is_blocked: false }
+  expect harvest.total(:cricket) == 1955 and harvest.second_total() == 1800
+  expect harvest.noise() == 564
+  expect harvest.leader() == Wheat.cricket and harvest.winner() is none
+}
+
+test "blocks take uneven ground out of the noise" {
+  harvest = Harvest { replicates: uneven, is_blocked: true }
+  expect harvest.noise() == 67
+  expect harvest.winner() == Wheat.cricket
+}
+
+test "a lead has to be more than the noise" {
+  // The variance is 50, so the noise is 2.776 times the root of 200, or 39.3.
+  level = Harvest { replicates: [[619, 600, 500, 400], [629, 609, 511, 410]], is_blocked: false }
+  expect level.noise() == 39 and level.total(:amber) - level.second_total() == 39
+  expect level.winner() is none
+
+  ahead = Harvest { replicates: [[620, 600, 500, 400], [630, 610, 510, 410]], is_blocked: false }
+  expect ahead.noise() == 39 and ahead.winner() == Wheat.amber
+}
+
+test "one plot each never gives a winner, however far ahead it is" {
+  harvest = Harvest { replicates: [[900, 100, 100, 100]], is_blocked: each(false, true) }
+  expect harvest.leader() == Wheat.amber and harvest.winner() is none
+}
+
+test "a tie or an empty field has no leader" {
+  tie = Harvest { replicates: [[7, 7, 1, 1], [7, 7, 1, 1]], is_blocked: false }
+  expect tie.noise() == 0 and tie.leader() is none and tie.winner() is none
+
+  empty = Harvest { replicates: [], is_blocked: true }
+  expect empty.leader() is none and empty.winner() is none
+}
+
+test "enriching a whole block changes neither the noise nor the verdict" (bonus: u8) {
+  var replicates = copy uneven
+  for edit amount in replicates[each(0..3)] { amount += bonus }
+  harvest = Harvest { replicates, is_blocked: true }
+  expect harvest.noise() == 67 and harvest.winner() == Wheat.cricket
+}
+
+// The textbook's route to the noise, by sums of squares and not by residuals.
+fn textbook_noise(rows: [List<Int>], is_blocked: Bool) -> F64 {
+  (repeats, plots) = (rows.size, rows.size * 4)
+  correction = rows.sum(row => row.sum()).pow(2)
+  all = plots * rows.sum(row => row.sum(amount => amount * amount)) - correction
+  wheats = 4 * [0, 1, 2, 3].sum(at => rows.sum(row => row[at]).pow(2)) - correction
+  blocks = if is_blocked { repeats * rows.sum(row => row.sum().pow(2)) - correction } else { 0 }
+  freedom = plots - 4 - (if is_blocked { repeats - 1 } else { 0 })
+  mean_square = F64(all - wheats - blocks) / F64(plots * freedom)
+  F64(repeats) * student_t[freedom - 1] * (2.0 * mean_square / F64(repeats)).sqrt()
+}
+
+test "the noise agrees with the textbook" (yields: [u8; 32], is_blocked: Bool) {
+  repeats = each(2..=8)
+  replicates =
+    List.filled_by(repeats, row => yields[row * 4..row * 4 + 4].map(amount => Int(amount)))
+  noise = Harvest { replicates, is_blocked }.noise() else panic("there are two plots each")
+  expect -0.000001 < textbook_noise(replicates, is_blocked) - F64(noise) < 1.000001
+}
