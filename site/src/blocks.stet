@@ -55,17 +55,26 @@ pub fn Blocking.block_at(self, cell: Cell) -> Int? {
   @blocks.find_where(block => block.cells.has(cell))
 }
 
-// Repeats one shape, which is given as it would lie in the northwest corner.
-fn tiled(shape: [Cell], corners: [Cell]) -> Blocking {
+fn marked_out(groups: List<List<Cell>>) -> Blocking {
   var blocking = Blocking()
-  for corner in corners {
-    cells: List<Cell> = shape.map(cell => corner + cell)
-    blocking.add(Block.of(cells) else panic("a ready-made block isn't in one piece"))
+  for cells in groups {
+    blocking.add(Block.of(cells) else panic("a ready-made block is broken"))
   }
 
   blocking
 }
 
+// Repeats one shape, which is given as it would lie in the northwest corner.
+fn tiled(shape: [Cell], corners: [Cell]) -> Blocking {
+  marked_out(corners.map(corner => shape.map(cell => corner + cell)))
+}
+
 pub const north_south = tiled([0, 8, 16, 24], [0, 1, 2, 3, 4, 5, 6, 7])
 pub const east_west = tiled([0, 1, 2, 3], [0, 4, 8, 12, 16, 20, 24, 28])
 pub const squares = tiled([0, 1, 8, 9], [0, 2, 4, 6, 16, 18, 20, 22])
+
+// These follow the bends of the wet streak, and keep wet plots with wet and dry with dry.
+pub const surveyed = marked_out([
+  [0, 1, 2, 3], [4, 5, 6, 7], [8, 9, 10, 18], [11, 12, 13, 14],
+  [15, 23, 31, 30], [16, 17, 24, 25], [19, 20, 21, 22], [26, 27, 28, 29],
+])

@@ -19,6 +19,6 @@ test "a new block replaces just those that it overlaps" {
 }
 
 test "the ready-made blocks cover the field" {
-  blocking = each(north_south, east_west, squares)
+  blocking = each(north_south, east_west, squares, surveyed)
   expect grid.cells.all(cell => blocking.block_at(cell) is not none)
 }

@@ -8,11 +8,13 @@ test "a streak only takes yield away, and leaves a field's luck alone" (number: 
   expect wet.luck == dry.luck
   expect grid.cells.all(cell => wet.soil[cell] <= dry.soil[cell])
 
-  soaked = grid.cells.filter(cell => dry.soil[cell] - wet.soil[cell] > 80)
-  expect soaked == [8, 9, 10, 19, 20, 21, 22, 23]
+  losses = grid.cells.map(cell => dry.soil[cell] - wet.soil[cell])
+  wettest = grid.cells.sorted_by(cell => -losses[cell])[..9].sorted()
+  expect wettest == [8, 9, 10, 15, 18, 19, 20, 21, 22]
 }
 
-test "furrows make rich and poor columns by turns" (number: u16) {
-  soil = Field(Ground { patches: 0, furrows: 5 }, 1, number).soil
-  expect grid.cells.all(cell => soil[cell] == (if cell % 2 == 0 { soil[0] } else { -soil[0] }))
+test "an orchard enriches one cell of every square of four" (number: u16) {
+  soil = Field(Ground { patches: 0, orchard: 10 }, 1, number).soil
+  rich = grid.cells.filter(cell => soil[cell] > 30)
+  expect rich.map(cell => cell - rich[0]) == [0, 2, 4, 6, 16, 18, 20, 22]
 }

@@ -1,0 +1,59 @@
+// A study tries layouts on hundreds of fields, and marks each trial against the truth.
+import random
+import ./blocks { Blocking }
+import ./crop { Edge }
+import ./planting { Cut, Pattern, Planting }
+import ./soil { Field, Ground }
+import ./verdict { Harvest }
+
+pub const field_count = 500
+
+pub type Design = tidy(Pattern, Cut) | shuffled | blocked(Blocking)
+
+pub table Outcome | label: Str {
+  right           | "right winner"
+  leans_right     | "no clear winner, best on top"
+  leans_wrong     | "no clear winner, best not on top"
+  wrong           | "wrong winner"
+}
+
+pub fn outcome_of(harvest: Harvest) -> Outcome {
+  match harvest.winner() {
+    some(winner) => if winner == crop.best { :right } else { :wrong }
+    none => if harvest.leader() == crop.best { :leans_right } else { :leans_wrong }
+  }
+}
+
+pub fn survey(ground: Ground, seed: Int) -> List<Field> {
+  List.filled_by(field_count, number => Field(ground, seed, number))
+}
+
+// The fields are fixed before any design is named. `draw` seeds the shuffles.
+pub data Study { fields: List<Field>, edge: Edge, draw: Int }
+
+pub data Trial { field: Field, planting: Planting, harvest: Harvest }
+
+pub fn Study.trial(self, design: Design, number: Int) -> Trial {
+  // Whatever the design, its trial of this number is harvested from the same field.
+  claim identical(result.field, @fields[number])
+  claim result.harvest == crop.harvest(result.planting, @fields[number], @edge)
+
+  // Fields use the streams from zero up, so these can't share one even if the seeds are equal.
+  var rng = random.stream(@draw, -1 - number)
+  planted = match design {
+    :tidy(pattern, cut) => planting.tidy(pattern, cut)
+    :shuffled => planting.shuffled(edit rng)
+    :blocked(blocking) => planting.in_blocks(blocking, edit rng)
+  }
+
+  field = @fields[number]
+  Trial { field, planting: planted, harvest: crop.harvest(planted, field, @edge) }
+}
+
+pub fn Study.outcomes(self, design: Design) -> List<Outcome> {
+  // No design skips a field, or gets one twice.
+  claim result.size == @fields.size
+  claim every number, outcome in result { outcome == outcome_of(@trial(design, number).harvest) }
+
+  List.filled_by(@fields.size, number => outcome_of(@trial(design, number).harvest))
+}

@@ -1,0 +1,58 @@
+const patchy = Ground { patches: 11 }
+
+fn study_of(ground: Ground) -> Study { Study { fields: survey(ground, 1), edge: 4, draw: 1 } }
+
+fn Study.times(self, design: Design, outcome: Outcome) -> Int {
+  @outcomes(design).count(other => other == outcome)
+}
+
+fn twice(yields: List<Int>, spread: Int) -> Harvest {
+  Harvest { replicates: [yields, yields.map(amount => amount + spread)], is_blocked: false }
+}
+
+test "a trial is marked by its verdict, and failing that by its leader" {
+  expect outcome_of(twice([600, 600, 650, 600], 2)) == :right
+  expect outcome_of(twice([600, 600, 650, 600], 90)) == :leans_right
+  expect outcome_of(twice([650, 600, 600, 600], 90)) == :leans_wrong
+  expect outcome_of(twice([650, 600, 650, 600], 2)) == :leans_wrong
+  expect outcome_of(twice([650, 600, 600, 600], 2)) == :wrong
+}
+
+test "layouts that fill the same field bring in the same grain altogether" {
+  study = study_of(Ground { patches: 8, orchard: 5, streak: 9 })
+  designs: List<Design> = [:tidy(Pattern(), :cells), :shuffled, :blocked(blocks.surveyed)]
+  for number in 0..field_count {
+    totals = designs.map(
+      design => study.trial(design, number).harvest.replicates.sum(yields => yields.sum())
+    )
+    expect totals.min() == totals.max()
+  }
+}
+
+test "each doubling of the plots puts the best wheat on top more often" {
+  study = study_of(patchy)
+  misses = Cut.all.map(cut => study.times(:tidy(Pattern(), cut), :leans_wrong))
+  expect misses[0] > misses[1] > misses[2] > misses[3]
+}
+
+test "an orchard fools a tidy pattern, but not a shuffled one" {
+  study = study_of(Ground { patches: 4, orchard: 12 })
+  expect study.times(:tidy(Pattern(), :cells), :wrong) > 250
+  expect study.times(:shuffled, :wrong) < 5
+}
+
+test "blocks help on patches, and on a streak only if they follow it" {
+  dry = study_of(patchy)
+  expect dry.times(:blocked(blocks.squares), :right) > 2 * dry.times(:shuffled, :right)
+
+  wet = study_of(Ground { patches: 4, streak: 13 })
+  expect wet.times(:blocked(blocks.north_south), :right) < wet.times(:shuffled, :right)
+  expect wet.times(:blocked(blocks.surveyed), :right) > 3 * wet.times(:shuffled, :right)
+}
+
+test "with fewer than two blocks, no trial names a winner" {
+  var blocking = Blocking()
+  if each(false, true) { blocking.add(blocks.squares.blocks[0]) }
+  outcomes = study_of(patchy).outcomes(:blocked(blocking))
+  expect not outcomes.has(:right) and not outcomes.has(:wrong)
+}
