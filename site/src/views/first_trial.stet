@@ -1,0 +1,47 @@
+// The words and buttons of the reader's own trial.
+import ../reader
+import ../rules/figures { bushels }
+import ../rules/wheat { Wheat }
+import ./badge { WheatName }
+
+pub view FirstTrial() {
+  <div class="stack" tabindex="-1" aria-live="polite">
+    if reader.own.pick is some(pick) {
+      <h2>"You named {pick.title}"</h2>
+    } else if reader.own.is_harvested and not reader.harvest.running {
+      <Naming/>
+    } else {
+      <Arranging/>
+    }
+  </div>
+}
+
+view Arranging() {
+  <h2>"Run a trial of your own"</h2>
+  <p>
+    "Here are four new wheats and one field. One of them really does outyield the rest, and your "
+    "neighbors will buy their seed on your word."
+  </p>
+  <p>"Drag the wheats wherever you like. Then bring in the crop."</p>
+  <div>
+    <button class="primary" disabled={reader.harvest.running} on.click={reader.harvest()}>
+      "Harvest the field"
+    </button>
+  </div>
+}
+
+view Naming() {
+  <h2>"Which wheat is best?"</h2>
+  <p>
+    "The grain is weighed, in bushels per acre. All four had the same rain, the same sun and the "
+    "same care. Name your winner."
+  </p>
+  <div class="ballot">
+    for wheat in Wheat.all key wheat {
+      weight = bushels(reader.own_trial.harvest.total(wheat))
+      <button aria-label="Name {wheat.title}" on.click={reader.name_winner(wheat)}>
+        <WheatName wheat={wheat}/>" {weight}"
+      </button>
+    }
+  </div>
+}

@@ -1,0 +1,40 @@
+.stage {
+  position: sticky;
+  z-index: 2;
+  top: 0;
+  display: flex;
+  flex-direction: column;
+  justify-content: center;
+  gap: .6rem;
+  /* The field gives up width on a low window, so that what's under it stays in view. */
+  width: min(100%, max(26rem, (100vh - 24rem) * 2));
+  height: 100vh;
+  margin-inline: auto;
+}
+
+header { display: flex; align-items: center; gap: .25rem; min-height: 2rem }
+.caption { flex: 1; margin: 0; color: var(--muted-foreground) }
+.caption b { color: var(--foreground) }
+
+.field {
+  position: relative;
+  flex: none;
+  aspect-ratio: 2;
+  container-type: inline-size;
+  border-radius: 10px;
+  background: #5b4328;
+  box-shadow: 0 12px 28px -14px #2b1c0caa;
+}
+
+@media (max-width: 860px) and (orientation: portrait) {
+  .stage {
+    gap: .3rem;
+    width: auto;
+    height: auto;
+    margin-inline: -1rem;
+    padding: .2rem max(.75rem, 50vw - 28vh) .5rem;
+    border-bottom: 1px solid var(--rule);
+    background: var(--paper);
+    font-size: .82rem;
+  }
+}
