@@ -1,4 +1,5 @@
-import test_tabs { css, open_tab, wait }
+import test_tabs { css, open_tab, role, wait }
+import ./steps { harvest_and_name, open_story }
 
 with test_tabs
 
@@ -22,4 +23,54 @@ test "a wheat that's dragged to another quarter grows on that quarter's soil" {
 
   // Amber is truly a bushel better than Bluejay.
   expect tab.texts(css(".stake")) == ["Bluejay 58.3", "Amber 68.8", "Cricket 59.7", "Damson 60.0"]
+}
+
+test "the soil stays hidden until she has named a winner" {
+  tab = open_tab("/")
+  soil = role(:img, "Map of the soil")
+  always(
+    () => tab.count(soil) == 0 and tab.count(role(:table)) == 0,
+    () => {
+      tab.click("Harvest the field")
+      wait(5s)
+    },
+  )
+
+  tab.click("Name Amber")
+  expect tab.is_visible(soil) and tab.is_visible(role(:table))
+}
+
+test "the reveal splits each yield into wheat, soil and luck" {
+  tab = open_story()
+  expect tab.texts(css("tbody tr")) == [
+    "Amber 60.0 −0.3 −0.4 59.3",
+    "Bluejay 59.0 +7.7 +1.1 67.8",
+    "Cricket 64.0 −4.5 +0.2 59.7",
+    "Damson 59.5 +1.2 −0.7 60.0",
+  ]
+  expect tab.has_text(
+    css(".reckoning"),
+    "Bluejay had the richest ground, which was worth 7.7 bushels",
+  )
+}
+
+test "the reveal answers the pick that she made" {
+  (pick, headline) = each(
+    ("Amber", "A bold guess, but no"),
+    ("Bluejay", "The field picked that one"),
+    ("Cricket", "Right, against the evidence"),
+  )
+
+  tab = open_tab("/")
+  harvest_and_name(tab, pick)
+  expect tab.is_visible(headline)
+}
+
+test "she's told that she was lucky if the best wheat had the best soil" {
+  tab = open_tab("/")
+  tab.press_in("Move Cricket", "space")
+  tab.press("left")
+  tab.press("space")
+  harvest_and_name(tab, "Cricket")
+  expect tab.is_visible("Right, but you were lucky")
 }

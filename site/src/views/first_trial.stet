@@ -3,11 +3,12 @@ import ../reader
 import ../rules/figures { bushels }
 import ../rules/wheat { Wheat }
 import ./badge { WheatName }
+import ./reveal { Reveal }
 
 pub view FirstTrial() {
   <div class="stack" tabindex="-1" aria-live="polite">
     if reader.own.pick is some(pick) {
-      <h2>"You named {pick.title}"</h2>
+      <Reveal pick={pick}/>
     } else if reader.own.is_harvested and not reader.harvest.running {
       <Naming/>
     } else {

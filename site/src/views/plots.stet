@@ -1,0 +1,31 @@
+// Each plot of a trial, with its wheat and its yield.
+import ../rules/figures { bushels }
+import ../rules/grid { column_of, row_of }
+import ../rules/study { Trial }
+import ../rules/wheat { Wheat }
+
+// A plot keeps its element from one layout to the next, so it slides to its new place.
+pub view Plots(trial: Trial) {
+  cut = trial.planting.cut
+
+  <div class="plots" style.--width={cut.width} style.--height={cut.height}>
+    for at, plots in trial.planting.replicates key at {
+      for wheat in Wheat.all key wheat {
+        plot = plots[Int(wheat)]
+        <div
+          class="plot wheat-{wheat.name}"
+          style.--column={column_of(plot)}
+          style.--row={row_of(plot)}
+        >
+          <div class="sheaf"></div>
+          <div class="tag">
+            <b>
+              {if cut.width > 1 { wheat.title } else { wheat.letter }}
+            </b>
+            " {bushels(trial.harvest.replicates[at][Int(wheat)])}"
+          </div>
+        </div>
+      }
+    }
+  </div>
+}

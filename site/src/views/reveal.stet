@@ -1,0 +1,78 @@
+// What really happened in the reader's own trial.
+import fields
+import extra/data_table
+import ../reader
+import ../rules/crop
+import ../rules/figures { bushels, signed_bushels }
+import ../rules/story
+import ../rules/study { Trial }
+import ../rules/wheat { Wheat }
+import ./badge { WheatName }
+
+data Account { wheat: Wheat, worth: Int, soil: Int, luck: Int, harvested: Int }
+
+Account is fields.Fields
+
+fn account_of(trial: Trial, wheat: Wheat) -> Account {
+  plot = trial.planting.plots_of(wheat)[0]
+  growth = crop.grow(wheat, story.usual_edge, trial.field, trial.planting.cut, plot)
+  Account {
+    wheat,
+    worth: growth.wheat,
+    soil: growth.soil,
+    luck: growth.luck,
+    harvested: growth.harvested(),
+  }
+}
+
+table headline(is_pick_best: Bool, had_best_soil: Bool) -> Str {
+  true  | true  => "Right, but you were lucky"
+  true  | false => "Right, against the evidence"
+  false | true  => "The field picked that one"
+  false | false => "A bold guess, but no"
+}
+
+pub view Reveal(pick: Wheat) {
+  live accounts = Wheat.all.map(wheat => account_of(reader.own_trial, wheat))
+
+  favored = @accounts.max_by(account => account.soil) else return
+
+  <h2>{headline(pick == crop.best, pick == favored.wheat)}</h2>
+  <p class="reckoning">
+    "You named {pick.title}. The best wheat is " <b>{crop.best.title}</b>
+    ", by {story.usual_edge} bushels an acre. But look under the stubble: "
+    "{favored.wheat.title} had the richest ground, which was worth {bushels(favored.soil)} "
+    "bushels to whatever you put there."
+  </p>
+  <Accounts accounts={@accounts}/>
+  <p>"A real trial only ever sees the last column. Scroll on to see what we do about that."</p>
+}
+
+view Accounts(accounts: List<Account>) {
+  live columns = [
+    data_table.column("wheat", "Wheat", sortable: false),
+    data_table.column("worth", "True", sortable: false, numeric: true),
+    data_table.column("soil", "Soil", sortable: false, numeric: true),
+    data_table.column("luck", "Luck", sortable: false, numeric: true),
+    data_table.column("harvested", "Harvest", sortable: false, numeric: true),
+  ]
+
+  live table = data_table.table(accounts, account => account.wheat.name, @columns)
+
+  <data_table.Table
+    table={@table}
+    label="Where each yield came from"
+    cards={false}
+    class="accounts"
+  >
+    view cell(account, field) {
+      match field {
+        "wheat" => <WheatName wheat={account.wheat}/>
+        "worth" => "{bushels(account.worth)}"
+        "soil" => "{signed_bushels(account.soil)}"
+        "luck" => "{signed_bushels(account.luck)}"
+        else => <b>{bushels(account.harvested)}</b>
+      }
+    }
+  </data_table.Table>
+}
