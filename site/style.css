@@ -9,6 +9,9 @@
   --paper: light-dark(#faf5e8, #1d1914);
   --panel: light-dark(#fffdf7, #29231c);
   --rule: light-dark(#e0d5bb, #443a2d);
+  --background: var(--paper);
+  --right: light-dark(#1f7a52, #5cc794);
+  --wrong: light-dark(#c9381f, #ff7d63);
   --ink: #2b2218;
   --label: #fffdf7;
 }
@@ -50,6 +53,8 @@ body { background: var(--paper) }
 
 h2 { margin: 0; font: 700 2rem / 1.1 var(--font-heading); letter-spacing: -.01em }
 :where(.chapter) p { margin: 0; font: 1.16rem / 1.45 var(--font-heading) }
+dfn { font-style: normal; font-weight: 700; box-shadow: inset 0 -.35em #e9a31955 }
+.segmented { align-self: start }
 
 @media (max-width: 860px) and (orientation: portrait) {
   .scrolly { display: block; padding-inline: 1rem }

@@ -1,3 +1,6 @@
+import widgets/tooltips
+import ./reader
+import ./views/chapters { Chapters }
 import ./views/first_trial { FirstTrial }
 import ./views/stage { Stage }
 
@@ -7,7 +10,9 @@ view Page() {
       <Stage/>
       <div class="story">
         <section id="plant" class="chapter"><FirstTrial/></section>
+        if reader.own.shows_soil() { <Chapters/> }
       </div>
     </div>
+    <tooltips.Tooltips/>
   </main>
 }

@@ -1,11 +1,17 @@
 // What the reader has done so far.
 import ./rules/opening { Opening }
-import ./rules/planting { Pattern }
-import ./rules/story
-import ./rules/study { Study }
+import ./rules/planting { Cut, Pattern }
+import ./rules/story { Chapter, Land, Layout }
+import ./rules/study { Design, Study, field_count }
 import ./rules/wheat { Wheat }
 
 pub var own = Opening()
+pub var cut = Cut.sixteenths
+
+// These three say which trial is on the stage.
+pub var chapter = Chapter.plant
+pub var layout = Layout.quarters
+pub var field_number = 0
 
 live patchy = Study {
   fields: study.survey(story.patchy, story.seed),
@@ -14,6 +20,20 @@ live patchy = Study {
 }
 
 pub live own_trial = @patchy.trial(:tidy(@own.pattern, :quarters), 0)
+pub live trial = study_of(@chapter.land).trial(design_of(@layout), @field_number)
+
+pub fn study_of(land: Land) -> Study {
+  match land {
+    :patchy => @patchy
+  }
+}
+
+pub fn design_of(wanted: Layout) -> Design {
+  match wanted {
+    :quarters => :tidy(@own.pattern, :quarters)
+    :recut => :tidy(@own.pattern, @cut)
+  }
+}
 
 pub fn arrange(pattern: Pattern) { @own.arrange(pattern) }
 
@@ -26,3 +46,27 @@ pub action harvest() {
 }
 
 pub fn name_winner(wheat: Wheat) { @own.name_winner(wheat) }
+
+pub fn show(to: Chapter, wanted: Layout, number: Int) {
+  (@chapter, @layout, @field_number) = (to, wanted, number)
+}
+
+// Within a chapter the field stays the same, so that two layouts can be seen on one soil.
+pub fn show_layout(to: Chapter, wanted: Layout) {
+  show(to, wanted, if to == @chapter { @field_number } else { 0 })
+}
+
+pub fn turn_to(to: Chapter) {
+  if to != @chapter {
+    show_layout(to, to.layouts().last() else panic("a chapter has a layout"))
+  }
+}
+
+pub fn step_field(step: Int) {
+  @field_number = (@field_number + step).floor_mod(field_count)
+}
+
+pub fn recut(to: Cut) {
+  @cut = to
+  show_layout(:repeat, :recut)
+}

@@ -1,5 +1,6 @@
 // Steps that the page tests share.
-import test_tabs { BrowserTab, open_tab, wait }
+import test_tabs { BrowserTab, css, open_tab, wait }
+import ./rules/story { Chapter }
 
 pub fn harvest_and_name(tab: BrowserTab, wheat: Str) {
   tab.click("Harvest the field")
@@ -12,4 +13,41 @@ pub fn open_story() -> BrowserTab {
   tab = open_tab("/")
   harvest_and_name(tab, "Bluejay")
   tab
+}
+
+pub fn go_to(tab: BrowserTab, chapter: Chapter) { tab.click("Go to {chapter.title}") }
+
+pub fn caption(tab: BrowserTab) -> Text { tab.texts(css(".caption"))[0] }
+
+// The numbers under the dots of the scores that are inside this selector.
+pub fn counts(tab: BrowserTab, within: Str) -> List<Int> {
+  tab.texts(css("{within} .counts b")).map(text => text.to_int() else panic("{text} isn't a count"))
+}
+
+// The yields on the plots' tags, in tenths. They come four at a time, from Amber to Damson.
+pub fn yields(tab: BrowserTab) -> List<Int> {
+  tab.texts(css(".plot"))
+    .map(tag => tag.cut(' ').1?.replace(".", "").to_int() else panic("{tag} has no yield"))
+}
+
+fn setting(style: Str, name: Str) -> Int {
+  rest = style.cut_text("{name}: ").1 else panic("{style} has no {name}")
+  rest.cut(';').0.to_int() else panic("{name} isn't a number")
+}
+
+// The cell in the northwest corner of each plot, in the same order as `yields`.
+pub fn corners(tab: BrowserTab) -> List<Int> {
+  List.filled_by(tab.count(css(".plot")), at => {
+    style = tab.attribute(css(".plot:nth-child({at + 1})"), "style") else panic("it has no place")
+    setting(style, "--row") * 8 + setting(style, "--column")
+  })
+}
+
+// The field as it's drawn, with a wheat's letter in the northwest corner of each of its plots.
+pub fn sown(tab: BrowserTab) -> List<Text> {
+  var letters: List<Text> = List.filled(32, ".")
+  tags = tab.texts(css(".plot"))
+  for at, cell in corners(tab) { letters[cell] = tags[at].first_bytes(1) }
+
+  List.filled_by(4, row => letters[row * 8..row * 8 + 8].join(""))
 }

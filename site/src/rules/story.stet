@@ -1,5 +1,7 @@
 // The settings that the story is told with.
+import ./planting { Cut }
 import ./soil { Ground }
+import ./wheat { wheat_count }
 
 // This seed was chosen for its first field, which makes each chapter's point. The other 499 fields
 // played no part in the choice.
@@ -7,3 +9,30 @@ pub const seed = 14595
 
 pub const usual_edge = 4
 pub const patchy = Ground { patches: 11 }
+
+pub type Land = | patchy
+
+// A layout is a place on a scoreboard. The reader's choices decide just which design it stands for.
+pub type Layout = quarters | recut
+
+pub fn Layout.title(self, cut: Cut) -> Text {
+  match self {
+    :quarters => "Four big plots"
+    :recut => "{cut.repeats * wheat_count} plots in a pattern"
+  }
+}
+
+// A chapter has one land, so all of its layouts compete on the same fields.
+pub table Chapter | title: Str                | land: Land | has_verdict: Bool {
+  plant           | "Your own trial"          | :patchy    | false
+  again           | "Was that just bad luck?" | :patchy    | false
+  repeat          | "Plant it more than once" | :patchy    | false
+}
+
+// The layouts that a chapter compares. It opens on the last.
+pub fn Chapter.layouts(self) -> List<Layout> {
+  match self {
+    :plant | :again => [:quarters]
+    :repeat => [:quarters, :recut]
+  }
+}

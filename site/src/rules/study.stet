@@ -10,12 +10,8 @@ pub const field_count = 500
 
 pub type Design = tidy(Pattern, Cut) | shuffled | blocked(Blocking)
 
-pub table Outcome | label: Str {
-  right           | "right winner"
-  leans_right     | "no clear winner, best on top"
-  leans_wrong     | "no clear winner, best not on top"
-  wrong           | "wrong winner"
-}
+// A trial with no clear winner leans right if the best wheat had the heaviest harvest.
+pub type Outcome = right | leans_right | leans_wrong | wrong
 
 pub fn outcome_of(harvest: Harvest) -> Outcome {
   match harvest.winner() {

@@ -20,9 +20,13 @@
 }
 
 .sheaf {
-  width: calc(var(--height) * 6cqw);
-  height: calc(var(--height) * 5cqw);
-  border-radius: 9cqw 9cqw 0 0;
+  flex: none;
+  width: calc(var(--height) * 5.6cqw);
+  aspect-ratio: 1;
+  margin-bottom: -.5cqw;
+  overflow: hidden;
+  border: max(1px, .25cqw) solid var(--label);
+  border-radius: 50%;
   background: var(--wheat);
 }
 
@@ -31,7 +35,7 @@
   display: block;
   height: 100%;
   background: #fff6d6;
-  mask: url(/stalk.svg) 50% -3%, url(/stalk.svg) 8% -30%, url(/stalk.svg) 92% -30%;
+  mask: url(/stalk.svg) 50% -3%, url(/stalk.svg) 4% -22%, url(/stalk.svg) 96% -22%;
   mask-size: auto 180%;
   mask-repeat: no-repeat;
 }

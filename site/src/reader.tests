@@ -1,0 +1,77 @@
+import test_tabs { becomes_true, css }
+import ./rules/soil { Field }
+import ./rules/story
+import ./steps { caption, counts, go_to, open_story, sown, yields }
+
+with test_tabs
+
+test "scrolling adds repeated plots, and scrolling back takes them away" {
+  tab = open_story()
+  tab.scroll_by(css(".field"), 0.0, 1600.0)
+  expect becomes_true(2s, () => tab.count(css(".plot")) == 16)
+  tab.scroll_by(css(".field"), 0.0, -1600.0)
+  expect becomes_true(2s, () => caption(tab) == "Your field · Four big plots")
+  expect tab.count(css(".plot")) == 4
+}
+
+test "she chooses how many plots each wheat gets" {
+  tab = open_story()
+  tab.click("8 plots each")
+  expect caption(tab) == "Field 1 of 500 · 32 plots in a pattern"
+  expect sown(tab) == ["ABABABAB", "CDCDCDCD", "ABABABAB", "CDCDCDCD"]
+  tab.click("2 plots each")
+  expect sown(tab) == ["A.B.A.B.", "........", "C.D.C.D.", "........"]
+}
+
+// The four big plots' yields, worked out straight from a field's cells.
+fn quarter_yields(number: Int) -> List<Int> {
+  field = Field(story.patchy, story.seed, number)
+  [(600, 0), (590, 4), (640, 16), (595, 20)].map(((worth, corner)) => {
+    cells = [0, 1, 2, 3, 8, 9, 10, 11].map(cell => corner + cell)
+    worth + cells.sum(cell => field.soil[cell]) / 8 + cells.sum(cell => field.luck[cell]) / 8
+  })
+}
+
+test "she steps through the fields" {
+  tab = open_story()
+  go_to(tab, :again)
+  for number in 0..5 {
+    expect caption(tab) == "Field {number + 1} of 500 · Four big plots"
+    expect yields(tab) == quarter_yields(number)
+    tab.click("Next field")
+  }
+}
+
+test "the score counts the fields in which the best wheat was heaviest" {
+  harvests = List.filled_by(500, quarter_yields)
+  wins = harvests.count(four => four.count(other => other < four[2]) == 3)
+  tab = open_story()
+  expect counts(tab, "#again") == [wins, 500 - wins]
+  expect tab.texts(css("#again .rate")) == ["{(F64(wins) / 5.0).to_fixed(0)}% right"]
+  expect tab.attribute(css("#again path.right"), "d")?.bytes.count(byte => byte == 'M') == wins
+}
+
+test "a dot or a count brings up a trial of its kind" {
+  tab = open_story()
+  go_to(tab, :again)
+  tab.click(css("#again button.right"))
+  expect yields(tab).max() == yields(tab)[2]
+  tab.point_at(css("#again .dots"), 485.0, 35.0)
+  tab.pointer_down()
+  tab.pointer_up()
+  expect yields(tab).max() != yields(tab)[2]
+  expect tab.attribute(css("#again circle"), "cx") == "485"
+  expect tab.attribute(css("#again circle"), "cy") == "35"
+}
+
+test "switching between competing layouts keeps the soil" {
+  tab = open_story()
+  go_to(tab, :repeat)
+  contour = css(".soil path:nth-child(6)")
+  first = tab.attribute(contour, "d")
+  tab.click("Previous field")
+  last = tab.attribute(contour, "d")
+  tab.click(css("#repeat .layout-quarters .title"))
+  expect caption(tab) == "Field 500 of 500 · Four big plots"
+  expect tab.attribute(contour, "d") == last and last != first
+}

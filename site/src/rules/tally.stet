@@ -1,0 +1,36 @@
+// The outcomes of one layout's trials, sorted so that they can be drawn as a bar of dots.
+import ./study { Outcome }
+
+// `outcomes` goes by field number. `order` has the field numbers, from best outcome to worst.
+pub type Tally { pub readonly outcomes: List<Outcome>, pub readonly order: List<Int> }
+
+pub fn Tally.new(outcomes: [Outcome]) -> Tally {
+  // Every trial gets exactly one dot.
+  claim result.outcomes == outcomes and is_permutation(result.order, range_list(0, outcomes.size))
+
+  var order: List<Int> = List.filled_by(outcomes.size, number => number)
+  order.sort_by(number => Int(outcomes[number]))
+  Tally { outcomes, order }
+}
+
+// Before the story has come to verdicts, the heaviest harvest is simply taken for the winner.
+pub table at_face_value(outcome: Outcome) -> Outcome {
+  :right or :leans_right => :right
+  :wrong or :leans_wrong => :wrong
+}
+
+pub fn Tally.count(self, outcome: Outcome) -> Int { @outcomes.count(other => other == outcome) }
+
+// The next field that had this outcome, going round to the first after the last.
+pub fn Tally.next(self, outcome: Outcome, after: Int) -> Int? {
+  numbers = @order.filter(number => @outcomes[number] == outcome)
+  numbers.first_where(number => number > after) else try numbers.first()
+}
+
+test "a tally sorts, counts and steps through its trials" {
+  tally = Tally([:wrong, :right, :leans_right, :wrong, :right])
+  expect tally.order == [1, 4, 2, 0, 3]
+  expect Outcome.all.map(outcome => tally.count(outcome)) == [2, 1, 0, 2]
+  expect tally.next(:wrong, 0) == 3 and tally.next(:wrong, 3) == 0
+  expect tally.next(:leans_wrong, 0) is none
+}
