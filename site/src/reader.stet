@@ -32,6 +32,7 @@ pub fn design_of(wanted: Layout) -> Design {
   match wanted {
     :quarters => :tidy(@own.pattern, :quarters)
     :recut => :tidy(@own.pattern, @cut)
+    :tidy => :tidy(@own.pattern, :cells)
   }
 }
 

@@ -13,20 +13,22 @@ pub const patchy = Ground { patches: 11 }
 pub type Land = | patchy
 
 // A layout is a place on a scoreboard. The reader's choices decide just which design it stands for.
-pub type Layout = quarters | recut
+pub type Layout = quarters | recut | tidy
 
 pub fn Layout.title(self, cut: Cut) -> Text {
   match self {
     :quarters => "Four big plots"
     :recut => "{cut.repeats * wheat_count} plots in a pattern"
+    :tidy => "32 plots in a pattern"
   }
 }
 
 // A chapter has one land, so all of its layouts compete on the same fields.
-pub table Chapter | title: Str                | land: Land | has_verdict: Bool {
-  plant           | "Your own trial"          | :patchy    | false
-  again           | "Was that just bad luck?" | :patchy    | false
-  repeat          | "Plant it more than once" | :patchy    | false
+pub table Chapter | title: Str                 | land: Land | has_verdict: Bool {
+  plant           | "Your own trial"           | :patchy    | false
+  again           | "Was that just bad luck?"  | :patchy    | false
+  repeat          | "Plant it more than once"  | :patchy    | false
+  noise           | "Know when you can't tell" | :patchy    | true
 }
 
 // The layouts that a chapter compares. It opens on the last.
@@ -34,5 +36,6 @@ pub fn Chapter.layouts(self) -> List<Layout> {
   match self {
     :plant | :again => [:quarters]
     :repeat => [:quarters, :recut]
+    :noise => [:tidy]
   }
 }

@@ -10,6 +10,9 @@ pub fn Harvest.repeats(self) -> Int { @replicates.size }
 // Every wheat has as many plots, so totals compare just as averages do, and need no rounding.
 pub fn Harvest.total(self, wheat: Wheat) -> Int { @replicates.sum(yields => yields[Int(wheat)]) }
 
+// Turns a total, or a gap between two, into bushels per acre on an average plot.
+pub fn Harvest.in_bushels(self, total: Int) -> F64 { F64(total) / F64(@repeats() * 10) }
+
 // The wheat that beat every other by more than `margin`, if any did.
 fn Harvest.ahead_by(self, margin: Size) -> Wheat? {
   claim every wheat: Wheat {

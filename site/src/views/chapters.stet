@@ -9,6 +9,7 @@ import ./scoreboard { Scoreboard }
 pub view Chapters() {
   <Again/>
   <Repeat/>
+  <Noise/>
 }
 
 view Section(chapter: Chapter, children: view()) {
@@ -46,5 +47,19 @@ view Repeat() {
         </button>
       }
     </div>
+  </Section>
+}
+
+view Noise() {
+  <Section chapter={:noise}>
+    <p>
+      "Something always comes out on top, and we never get to see the soil. But repeats give us a "
+      "yardstick. Plots of the " <em>"same"</em> " wheat disagree, and that shows how big a lead "
+      "chance alone could make. We call it the " <dfn>"noise"</dfn>"."
+    </p>
+    <p>
+      "In the chart of yields, each dot is a plot and each bar an average. The band of noise starts "
+      "at the runner-up. Unless the leader gets past it, we report " <b>"no clear winner"</b>"."
+    </p>
   </Section>
 }

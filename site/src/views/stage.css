@@ -26,15 +26,41 @@ header { display: flex; align-items: center; gap: .25rem; min-height: 2rem }
   box-shadow: 0 12px 28px -14px #2b1c0caa;
 }
 
+.findings {
+  position: relative;
+  display: grid;
+  gap: .2rem;
+  padding: .7rem 1rem .5rem;
+  border: 1px solid var(--rule);
+  border-radius: 10px;
+  background: var(--panel);
+}
+
+.findings > button { display: none }
+
+@media (max-width: 860px) and (orientation: portrait), (max-height: 590px) {
+  .stage { gap: .2rem; font-size: .8rem }
+  .findings { grid-template-columns: 1fr auto; align-items: center; padding: .3rem .6rem }
+  .findings > button { display: inline-flex }
+  .drawer:not(.open) { display: none }
+
+  .drawer {
+    position: absolute;
+    inset: auto -1px calc(100% + 2px);
+    padding: .5rem .6rem;
+    border: inherit;
+    border-radius: inherit;
+    background: inherit;
+  }
+}
+
 @media (max-width: 860px) and (orientation: portrait) {
   .stage {
-    gap: .3rem;
     width: auto;
     height: auto;
     margin-inline: -1rem;
     padding: .2rem max(.75rem, 50vw - 28vh) .5rem;
     border-bottom: 1px solid var(--rule);
     background: var(--paper);
-    font-size: .82rem;
   }
 }

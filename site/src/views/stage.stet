@@ -1,7 +1,8 @@
 // The stage stays in view while the story scrolls, and shows one trial.
 import icons { Icon }
 import ../reader
-import ../rules/study { field_count }
+import ../rules/study { Trial, field_count }
+import ./findings { Verdict, YieldChart }
 import ./plots { Plots }
 import ./quarters { Quarters }
 import ./soil_map { SoilKey, SoilMap }
@@ -12,16 +13,37 @@ pub view Stage() {
     if reader.own.shows_soil() {
       <Trail/>
       <Caption/>
-      <div class="field">
-        <SoilMap terrain={reader.trial.field.terrain}/>
-        <Plots trial={reader.trial}/>
-      </div>
-      <SoilKey terrain={reader.trial.field.terrain}/>
+      <Uncovered trial={reader.trial} has_verdict={reader.chapter.has_verdict}/>
     } else {
       <Caption/>
       <div class="field"><Quarters/></div>
     }
   </aside>
+}
+
+view Uncovered(trial: Trial, has_verdict: Bool) {
+  // A small screen only shows the chart when it's asked for.
+  var is_chart_open = false
+
+  <div class="field">
+    <SoilMap terrain={trial.field.terrain}/>
+    <Plots trial={trial}/>
+  </div>
+  <SoilKey terrain={trial.field.terrain}/>
+  <div class="findings">
+    <Verdict harvest={trial.harvest} has_verdict={has_verdict}/>
+    <button
+      class="icon small"
+      aria-label="Chart of yields"
+      aria-expanded={@is_chart_open}
+      on.click={@is_chart_open = not @is_chart_open}
+    >
+      <Icon name={icons.chart_scatter}/>
+    </button>
+    <div class="drawer" class.open={@is_chart_open}>
+      <YieldChart harvest={trial.harvest} has_verdict={has_verdict}/>
+    </div>
+  </div>
 }
 
 view Caption() {

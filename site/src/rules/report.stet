@@ -1,0 +1,42 @@
+// Puts a verdict into words. Like the verdict itself, this sees only the harvest.
+import ./figures
+import ./verdict { Harvest }
+import ./wheat { Wheat }
+
+pub data Report { headline: Text, reason: Text }
+
+pub fn of(harvest: Harvest) -> Report {
+  headline = if harvest.winner() is some(wheat) { "{wheat.title} wins" } else { "No clear winner" }
+  Report { headline, reason: reason_for(harvest) }
+}
+
+// What someone would say who gave no thought to noise.
+pub fn at_face_value(harvest: Harvest) -> Report {
+  leader = harvest.leader() else return Report { headline: "A tie", reason: tie }
+  Report {
+    headline: "{leader.title} is on top",
+    reason: "It leads by {per_plot(harvest, lead_of(harvest, leader), 1)} bushels.",
+  }
+}
+
+const tie = "The top wheats yielded the same."
+
+fn reason_for(harvest: Harvest) -> Text {
+  noise = harvest.noise() else return "It takes two plots of each wheat to measure the noise."
+  leader = harvest.leader() else return tie
+  lead = lead_of(harvest, leader)
+
+  // A close call gets another decimal place, so that the figures bear the verdict out.
+  places = if per_plot(harvest, lead, 1) == per_plot(harvest, noise, 1) { 2 } else { 1 }
+  relation = if harvest.winner() is none { "within" } else { "beyond" }
+  (gap, margin) = (per_plot(harvest, lead, places), per_plot(harvest, noise, places))
+  "{leader.title} leads by {gap} bushels, {relation} the noise of {margin}."
+}
+
+fn lead_of(harvest: Harvest, leader: Wheat) -> Int {
+  harvest.total(leader) - harvest.second_total()
+}
+
+fn per_plot(harvest: Harvest, total: Int, places: Int) -> Text {
+  figures.average(total, harvest.repeats(), places)
+}

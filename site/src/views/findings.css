@@ -1,0 +1,30 @@
+.verdict { display: flex; flex-wrap: wrap; align-items: baseline; column-gap: .8em; margin: 0 }
+.verdict b { font: 700 1.5em / 1.2 var(--font-heading) }
+
+.chart { --names: 6.6em; --averages: 3.6em; position: relative; padding-bottom: 1.3em }
+.scale { position: absolute; inset: 0 var(--averages) 0 var(--names) }
+.heading, .tick, .noise { color: var(--muted-foreground); font-size: .82em }
+.heading { text-align: right }
+.tick, .noise { position: absolute; display: flex; justify-content: center }
+
+.tick {
+  inset-block: 1.5em 0;
+  align-items: end;
+  width: 1px;
+  background: linear-gradient(to top, transparent 1.5em, var(--rule) 0);
+}
+
+.noise {
+  inset-block: 0 1.5em;
+  border-right: 1px dashed var(--foreground);
+  background: light-dark(#2b22181a, #fffdf722);
+  color: var(--foreground);
+  transition: left .6s, width .6s;
+}
+
+.lane { display: grid; grid-template-columns: var(--names) 1fr var(--averages); align-items: center; height: 1.8em }
+.track { position: relative }
+.track i { position: absolute; translate: -50% -50%; background: var(--wheat); transition: left .6s }
+.grain { width: .62em; height: .62em; border-radius: 50%; opacity: .6 }
+.mean { width: 4px; height: 1.5em; border-radius: 2px; box-shadow: 0 0 0 1px var(--panel) }
+.average { font-variant-numeric: tabular-nums; text-align: right }

@@ -1,0 +1,67 @@
+// The yields of the trial that's on the stage, and what can be concluded from them.
+import ../rules/figures
+import ../rules/report
+import ../rules/verdict { Harvest }
+import ../rules/wheat { Wheat }
+import ./badge { WheatName }
+
+// The ends of the chart, in bushels per acre.
+data Axis { low: Int, high: Int }
+
+// The axis stays put from one trial to the next, unless a plot would fall off it.
+fn Axis.new(harvest: Harvest) -> Axis {
+  var axis = Axis { low: 40, high: 80 }
+  for amount in harvest.replicates.flat_map(yields => yields) {
+    axis.low = min(axis.low, amount.floor_div(100) * 10)
+    axis.high = max(axis.high, amount.ceil_div(100) * 10)
+  }
+
+  axis
+}
+
+fn Axis.percent(self, bushels: F64) -> F64 {
+  ((bushels - F64(@low)) / F64(@high - @low) * 100.0).round_to(2)
+}
+
+pub view Verdict(harvest: Harvest, has_verdict: Bool) {
+  live said = if has_verdict { report.of(harvest) } else { report.at_face_value(harvest) }
+
+  <p class="verdict" role="status"><b>{@said.headline}</b>" "<span>{@said.reason}</span></p>
+}
+
+pub view YieldChart(harvest: Harvest, has_verdict: Bool) {
+  live axis = Axis(harvest)
+
+  <div class="chart">
+    <div class="scale" aria-hidden="true">
+      for tick in @axis.low / 10..=@axis.high / 10 {
+        <span class="tick" style.left="{@axis.percent(F64(tick * 10))}%">"{tick * 10}"</span>
+      }
+      if has_verdict and harvest.noise() is some(noise) {
+        from = @axis.percent(harvest.in_bushels(harvest.second_total()))
+        to = @axis.percent(harvest.in_bushels(harvest.second_total() + noise))
+        <span class="noise" style.left="{from}%" style.width="{min(to, 100.0) - from}%">
+          "noise"
+        </span>
+      }
+    </div>
+    <div class="heading">"Average"</div>
+    for wheat in Wheat.all key wheat { <Lane harvest={harvest} wheat={wheat} axis={@axis}/> }
+  </div>
+}
+
+view Lane(harvest: Harvest, wheat: Wheat, axis: Axis) {
+  <div class="lane wheat-{wheat.name}">
+    <WheatName wheat={wheat}/>
+    if harvest.repeats() > 0 {
+      total = harvest.total(wheat)
+      <div class="track">
+        for at, yields in harvest.replicates key at {
+          <i class="grain" style.left="{axis.percent(F64(yields[Int(wheat)]) / 10.0)}%"></i>
+        }
+        <i class="mean" style.left="{axis.percent(harvest.in_bushels(total))}%"></i>
+      </div>
+      <b class="average">{figures.average(total, harvest.repeats())}</b>
+    }
+  </div>
+}
