@@ -54,7 +54,7 @@ body { background: var(--paper) }
 h2 { margin: 0; font: 700 2rem / 1.1 var(--font-heading); letter-spacing: -.01em }
 :where(.chapter) p { margin: 0; font: 1.16rem / 1.45 var(--font-heading) }
 dfn { font-style: normal; font-weight: 700; box-shadow: inset 0 -.35em #e9a31955 }
-.segmented { align-self: start }
+.segmented, .chapter > button { align-self: start }
 
 @media (max-width: 860px) and (orientation: portrait) {
   .scrolly { display: block; padding-inline: 1rem }

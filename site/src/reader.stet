@@ -7,24 +7,26 @@ import ./rules/wheat { Wheat }
 
 pub var own = Opening()
 pub var cut = Cut.sixteenths
+var draw = story.seed
 
 // These three say which trial is on the stage.
 pub var chapter = Chapter.plant
 pub var layout = Layout.quarters
 pub var field_number = 0
 
-live patchy = Study {
-  fields: study.survey(story.patchy, story.seed),
-  edge: story.usual_edge,
-  draw: story.seed,
-}
+live patchy_fields = study.survey(story.patchy, story.seed)
+live orchard_fields = study.survey(story.orchard, story.seed)
 
-pub live own_trial = @patchy.trial(:tidy(@own.pattern, :quarters), 0)
+live patchy = Study { fields: @patchy_fields, edge: story.usual_edge, draw: @draw }
+live orchard = Study { fields: @orchard_fields, edge: story.usual_edge, draw: @draw }
+
+pub live own_trial = @patchy.trial(design_of(:quarters), 0)
 pub live trial = study_of(@chapter.land).trial(design_of(@layout), @field_number)
 
 pub fn study_of(land: Land) -> Study {
   match land {
     :patchy => @patchy
+    :orchard => @orchard
   }
 }
 
@@ -33,6 +35,7 @@ pub fn design_of(wanted: Layout) -> Design {
     :quarters => :tidy(@own.pattern, :quarters)
     :recut => :tidy(@own.pattern, @cut)
     :tidy => :tidy(@own.pattern, :cells)
+    :shuffled => :shuffled
   }
 }
 
@@ -70,4 +73,10 @@ pub fn step_field(step: Int) {
 pub fn recut(to: Cut) {
   @cut = to
   show_layout(:repeat, :recut)
+}
+
+// Deals every shuffled layout afresh. The fields stay as they are.
+pub fn reshuffle(to: Chapter, wanted: Layout) {
+  @draw += 1
+  show_layout(to, wanted)
 }

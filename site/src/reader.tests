@@ -75,3 +75,25 @@ test "switching between competing layouts keeps the soil" {
   expect caption(tab) == "Field 500 of 500 · Four big plots"
   expect tab.attribute(contour, "d") == last and last != first
 }
+
+test "on the orchard, shuffling all but does away with wrong winners" {
+  tab = open_story()
+  go_to(tab, :orchard)
+  expect tab.has_text(css(".verdict"), " wins") and not tab.has_text(css(".verdict"), "Cricket")
+  tidy = counts(tab, "#shuffle .layout-tidy")
+  shuffled = counts(tab, "#shuffle .layout-shuffled")
+  expect tidy == counts(tab, "#orchard") and tidy.sum() == 500 and shuffled.sum() == 500
+  expect tidy[3] > 250 and shuffled[3] < 5
+}
+
+test "shuffling again moves the wheats, and leaves the soil and the tidy score alone" {
+  tab = open_story()
+  go_to(tab, :shuffle)
+  contour = css(".soil path:nth-child(8)")
+  (before, soil, grain) = (sown(tab), tab.attribute(contour, "d"), yields(tab).sum())
+  tidy = counts(tab, "#shuffle .layout-tidy")
+  tab.click("Shuffle again")
+  expect sown(tab) != before
+  expect tab.attribute(contour, "d") == soil and yields(tab).sum() == grain
+  expect counts(tab, "#shuffle .layout-tidy") == tidy
+}

@@ -9,17 +9,19 @@ pub const seed = 14595
 
 pub const usual_edge = 4
 pub const patchy = Ground { patches: 11 }
+pub const orchard = Ground { patches: 4, orchard: 12 }
 
-pub type Land = | patchy
+pub type Land = patchy | orchard
 
 // A layout is a place on a scoreboard. The reader's choices decide just which design it stands for.
-pub type Layout = quarters | recut | tidy
+pub type Layout = quarters | recut | tidy | shuffled
 
 pub fn Layout.title(self, cut: Cut) -> Text {
   match self {
     :quarters => "Four big plots"
     :recut => "{cut.repeats * wheat_count} plots in a pattern"
     :tidy => "32 plots in a pattern"
+    :shuffled => "32 plots, shuffled"
   }
 }
 
@@ -29,6 +31,8 @@ pub table Chapter | title: Str                 | land: Land | has_verdict: Bool 
   again           | "Was that just bad luck?"  | :patchy    | false
   repeat          | "Plant it more than once"  | :patchy    | false
   noise           | "Know when you can't tell" | :patchy    | true
+  orchard         | "The trouble with tidy"    | :orchard   | true
+  shuffle         | "Draw it out of a hat"     | :orchard   | true
 }
 
 // The layouts that a chapter compares. It opens on the last.
@@ -36,6 +40,7 @@ pub fn Chapter.layouts(self) -> List<Layout> {
   match self {
     :plant | :again => [:quarters]
     :repeat => [:quarters, :recut]
-    :noise => [:tidy]
+    :noise | :orchard => [:tidy]
+    :shuffle => [:tidy, :shuffled]
   }
 }

@@ -1,4 +1,5 @@
 // The story that follows the reader's own trial.
+import icons { Icon }
 import ../reader
 import ../rules/crop
 import ../rules/planting { Cut }
@@ -10,6 +11,8 @@ pub view Chapters() {
   <Again/>
   <Repeat/>
   <Noise/>
+  <Orchard/>
+  <Shuffle/>
 }
 
 view Section(chapter: Chapter, children: view()) {
@@ -61,5 +64,33 @@ view Noise() {
       "In the chart of yields, each dot is a plot and each bar an average. The band of noise starts "
       "at the runner-up. Unless the leader gets past it, we report " <b>"no clear winner"</b>"."
     </p>
+  </Section>
+}
+
+view Orchard() {
+  <Section chapter={:orchard}>
+    <p>
+      "Now take your pattern to another farm. These fields were once an orchard. The trees are long "
+      "gone, but each left a rich spot where it was manured, and they were planted as neatly as "
+      "your plots."
+    </p>
+    <p>
+      "So one wheat lands on every spot. Its plots all agree, the noise looks small, and the trial "
+      "is sure of itself. More repeats would only repeat the mistake."
+    </p>
+  </Section>
+}
+
+view Shuffle() {
+  <Section chapter={:shuffle}>
+    <p>
+      "We can't guess every pattern that a field might hide, so we have none of our own. With "
+      <dfn>"random placement"</dfn>
+      ", every wheat has the same chance of every plot. The rich spots "
+      "now show up as noise, and wrong winners all but vanish."
+    </p>
+    <button on.click={reader.reshuffle(:shuffle, :shuffled)}>
+      <Icon name={icons.shuffle}/>"Shuffle again"
+    </button>
   </Section>
 }
