@@ -1,4 +1,5 @@
 // What the reader has done so far.
+import ./rules/blocks
 import ./rules/opening { Opening }
 import ./rules/planting { Cut, Pattern }
 import ./rules/story { Chapter, Land, Layout }
@@ -16,9 +17,11 @@ pub var field_number = 0
 
 live patchy_fields = study.survey(story.patchy, story.seed)
 live orchard_fields = study.survey(story.orchard, story.seed)
+live wet_fields = study.survey(story.wet, story.seed)
 
 live patchy = Study { fields: @patchy_fields, edge: story.usual_edge, draw: @draw }
 live orchard = Study { fields: @orchard_fields, edge: story.usual_edge, draw: @draw }
+live wet = Study { fields: @wet_fields, edge: story.usual_edge, draw: @draw }
 
 pub live own_trial = @patchy.trial(design_of(:quarters), 0)
 pub live trial = study_of(@chapter.land).trial(design_of(@layout), @field_number)
@@ -27,6 +30,7 @@ pub fn study_of(land: Land) -> Study {
   match land {
     :patchy => @patchy
     :orchard => @orchard
+    :wet => @wet
   }
 }
 
@@ -36,6 +40,7 @@ pub fn design_of(wanted: Layout) -> Design {
     :recut => :tidy(@own.pattern, @cut)
     :tidy => :tidy(@own.pattern, :cells)
     :shuffled => :shuffled
+    :squares => :blocked(blocks.squares)
   }
 }
 

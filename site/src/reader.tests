@@ -1,7 +1,7 @@
 import test_tabs { becomes_true, css }
 import ./rules/soil { Field }
 import ./rules/story
-import ./steps { caption, counts, go_to, open_story, sown, yields }
+import ./steps { caption, corners, counts, go_to, open_story, shows_block, sown, yields }
 
 with test_tabs
 
@@ -96,4 +96,23 @@ test "shuffling again moves the wheats, and leaves the soil and the tidy score a
   expect sown(tab) != before
   expect tab.attribute(contour, "d") == soil and yields(tab).sum() == grain
   expect counts(tab, "#shuffle .layout-tidy") == tidy
+}
+
+test "shuffling within blocks moves no plot out of its square" {
+  tab = open_story()
+  go_to(tab, :block)
+  before = corners(tab)
+  tab.click("Shuffle within blocks")
+  after = corners(tab)
+  expect after != before
+  expect after.map(cell => (cell % 8 / 2, cell / 16))
+    == before.map(cell => (cell % 8 / 2, cell / 16))
+  expect tab.count(css(".rail")) == 8 and shows_block(tab, [18, 19, 26, 27])
+}
+
+test "squares help a lot on the patchy farm, and little on the wet one" {
+  tab = open_story()
+  expect counts(tab, "#block .layout-squares")[0] > 2 * counts(tab, "#block .layout-shuffled")[0]
+  gain = counts(tab, "#streak .layout-squares")[0] - counts(tab, "#streak .layout-shuffled")[0]
+  expect 0 <= gain < 40
 }

@@ -1,5 +1,7 @@
 // Steps that the page tests share.
 import test_tabs { BrowserTab, css, open_tab, wait }
+import ./rules/fence
+import ./rules/grid { Cell }
 import ./rules/story { Chapter }
 
 pub fn harvest_and_name(tab: BrowserTab, wheat: Str) {
@@ -50,4 +52,11 @@ pub fn sown(tab: BrowserTab) -> List<Text> {
   for at, cell in corners(tab) { letters[cell] = tags[at].first_bytes(1) }
 
   List.filled_by(4, row => letters[row * 8..row * 8 + 8].join(""))
+}
+
+// Whether these cells are fenced off as a block, and are shown with each wheat once.
+pub fn shows_block(tab: BrowserTab, cells: [Cell]) -> Bool {
+  letters = sown(tab).join("")
+  tab.count(css(".rail[d='{fence.around(cells.sorted())}']")) == 1
+    and cells.map(cell => letters[cell]).sorted() == "ABCD".bytes
 }

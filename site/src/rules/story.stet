@@ -10,11 +10,12 @@ pub const seed = 14595
 pub const usual_edge = 4
 pub const patchy = Ground { patches: 11 }
 pub const orchard = Ground { patches: 4, orchard: 12 }
+pub const wet = Ground { patches: 4, streak: 13 }
 
-pub type Land = patchy | orchard
+pub type Land = patchy | orchard | wet
 
 // A layout is a place on a scoreboard. The reader's choices decide just which design it stands for.
-pub type Layout = quarters | recut | tidy | shuffled
+pub type Layout = quarters | recut | tidy | shuffled | squares
 
 pub fn Layout.title(self, cut: Cut) -> Text {
   match self {
@@ -22,6 +23,7 @@ pub fn Layout.title(self, cut: Cut) -> Text {
     :recut => "{cut.repeats * wheat_count} plots in a pattern"
     :tidy => "32 plots in a pattern"
     :shuffled => "32 plots, shuffled"
+    :squares => "Square blocks"
   }
 }
 
@@ -33,6 +35,8 @@ pub table Chapter | title: Str                 | land: Land | has_verdict: Bool 
   noise           | "Know when you can't tell" | :patchy    | true
   orchard         | "The trouble with tidy"    | :orchard   | true
   shuffle         | "Draw it out of a hat"     | :orchard   | true
+  block           | "Compare neighbors"        | :patchy    | true
+  streak          | "Then comes a wet streak"  | :wet       | true
 }
 
 // The layouts that a chapter compares. It opens on the last.
@@ -42,5 +46,6 @@ pub fn Chapter.layouts(self) -> List<Layout> {
     :repeat => [:quarters, :recut]
     :noise | :orchard => [:tidy]
     :shuffle => [:tidy, :shuffled]
+    :block | :streak => [:shuffled, :squares]
   }
 }

@@ -13,6 +13,8 @@ pub view Chapters() {
   <Noise/>
   <Orchard/>
   <Shuffle/>
+  <Block/>
+  <Streak/>
 }
 
 view Section(chapter: Chapter, children: view()) {
@@ -92,5 +94,30 @@ view Shuffle() {
     <button on.click={reader.reshuffle(:shuffle, :shuffled)}>
       <Icon name={icons.shuffle}/>"Shuffle again"
     </button>
+  </Section>
+}
+
+view Block() {
+  <Section chapter={:block}>
+    <p>
+      "Shuffling is fair, but it often can't tell. So, back on the patchy farm, we fence neighboring "
+      "plots into " <dfn>"blocks"</dfn> ". Each has every wheat once, in a random order. A rich "
+      "block lifts all four alike, so we can subtract it from the noise."
+    </p>
+    <button on.click={reader.reshuffle(:block, :squares)}>
+      <Icon name={icons.shuffle}/>"Shuffle within blocks"
+    </button>
+  </Section>
+}
+
+view Streak() {
+  <Section chapter={:streak}>
+    <p>
+      "On a third farm, a buried stream winds under every field and drowns the roots above it. Most "
+      "of our squares are now part wet and part dry."
+    </p>
+    <p>
+      "A block only helps if its plots are alike. These do little better than no blocks at all."
+    </p>
   </Section>
 }

@@ -51,3 +51,8 @@
   line-height: 1.45;
   white-space: nowrap;
 }
+
+.fences { position: absolute; inset: 0; width: 100%; height: 100%; fill: none; stroke-linecap: round }
+.fences g { animation: fade-in .6s }
+.shadow { stroke: #fffdf7cc; stroke-width: 5.5 }
+.rail { stroke: var(--ink); stroke-width: 2.5 }

@@ -1,6 +1,7 @@
 // Each plot of a trial, with its wheat and its yield.
+import ../rules/fence { cell_size }
 import ../rules/figures { bushels }
-import ../rules/grid { column_of, row_of }
+import ../rules/grid { Cell, column_of, row_of }
 import ../rules/study { Trial }
 import ../rules/wheat { Wheat }
 
@@ -28,4 +29,17 @@ pub view Plots(trial: Trial) {
       }
     }
   </div>
+}
+
+pub view Fences(blocks: List<List<Cell>>) {
+  <svg
+    class="fences"
+    viewBox="0 0 {grid.columns * cell_size} {grid.rows * cell_size}"
+    role="img"
+    aria-label={blocks.size.with_noun("block", "blocks")}
+  >
+    for block in blocks.map(cells => fence.around(cells.sorted())) {
+      <g><path class="shadow" d={block}/><path class="rail" d={block}/></g>
+    }
+  </svg>
 }

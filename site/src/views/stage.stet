@@ -3,7 +3,7 @@ import icons { Icon }
 import ../reader
 import ../rules/study { Trial, field_count }
 import ./findings { Verdict, YieldChart }
-import ./plots { Plots }
+import ./plots { Fences, Plots }
 import ./quarters { Quarters }
 import ./soil_map { SoilKey, SoilMap }
 import ./trail { Trail }
@@ -28,6 +28,7 @@ view Uncovered(trial: Trial, has_verdict: Bool) {
   <div class="field">
     <SoilMap terrain={trial.field.terrain}/>
     <Plots trial={trial}/>
+    if trial.planting.is_blocked { <Fences blocks={trial.planting.replicates}/> }
   </div>
   <SoilKey terrain={trial.field.terrain}/>
   <div class="findings">
