@@ -1,4 +1,5 @@
 // What the reader has done so far.
+import ./drawing
 import ./rules/blocks
 import ./rules/opening { Opening }
 import ./rules/planting { Cut, Pattern }
@@ -41,6 +42,8 @@ pub fn design_of(wanted: Layout) -> Design {
     :tidy => :tidy(@own.pattern, :cells)
     :shuffled => :shuffled
     :squares => :blocked(blocks.squares)
+    :surveyed => :blocked(blocks.surveyed)
+    :drawn => :blocked(drawing.blocking)
   }
 }
 
@@ -67,7 +70,7 @@ pub fn show_layout(to: Chapter, wanted: Layout) {
 
 pub fn turn_to(to: Chapter) {
   if to != @chapter {
-    show_layout(to, to.layouts().last() else panic("a chapter has a layout"))
+    show_layout(to, to.layouts().first() else panic("a chapter has a layout"))
   }
 }
 

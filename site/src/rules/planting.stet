@@ -1,6 +1,6 @@
 // Which wheat goes where. Nothing here can see the soil.
 import random { Rng }
-import ./blocks { Blocking }
+import ./blocks { Block, Blocking }
 import ./grid { Cell, column_of, row_of }
 import ./wheat { Wheat, wheat_count }
 
@@ -79,10 +79,19 @@ pub fn in_blocks(blocking: Blocking, edit rng: Rng) -> Planting {
     }
   }
 
-  var replicates = List<List<Cell>>()
-  for block in blocking.blocks { replicates.push(in_random_order(block.cells, edit rng)) }
-
+  seed = rng.next()
+  replicates = blocking.blocks.map(block => dealt(block, seed))
   Planting { cut: :cells, replicates, is_blocked: true }
+}
+
+// A block's order depends only on the seed and on which plots it has. So drawing one block leaves
+// the others as they were, and the same blocks get the same score however they were drawn.
+fn dealt(block: Block, seed: u64) -> List<Cell> {
+  claim is_permutation(result, block.cells)
+
+  cells = block.cells.sorted()
+  var rng = random.stream(seed, cells[0])
+  in_random_order(cells, edit rng)
 }
 
 fn in_random_order(cells: [Cell], edit rng: Rng) -> List<Cell> {

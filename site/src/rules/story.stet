@@ -15,7 +15,7 @@ pub const wet = Ground { patches: 4, streak: 13 }
 pub type Land = patchy | orchard | wet
 
 // A layout is a place on a scoreboard. The reader's choices decide just which design it stands for.
-pub type Layout = quarters | recut | tidy | shuffled | squares
+pub type Layout = quarters | recut | tidy | shuffled | squares | surveyed | drawn
 
 pub fn Layout.title(self, cut: Cut) -> Text {
   match self {
@@ -24,6 +24,8 @@ pub fn Layout.title(self, cut: Cut) -> Text {
     :tidy => "32 plots in a pattern"
     :shuffled => "32 plots, shuffled"
     :squares => "Square blocks"
+    :surveyed => "Our surveyor's blocks"
+    :drawn => "Your blocks"
   }
 }
 
@@ -37,15 +39,17 @@ pub table Chapter | title: Str                 | land: Land | has_verdict: Bool 
   shuffle         | "Draw it out of a hat"     | :orchard   | true
   block           | "Compare neighbors"        | :patchy    | true
   streak          | "Then comes a wet streak"  | :wet       | true
+  redraw          | "Redraw the blocks"        | :wet       | true
 }
 
-// The layouts that a chapter compares. It opens on the last.
+// The layouts that a chapter compares. It opens on the first, and the others are its rivals.
 pub fn Chapter.layouts(self) -> List<Layout> {
   match self {
     :plant | :again => [:quarters]
-    :repeat => [:quarters, :recut]
+    :repeat => [:recut, :quarters]
     :noise | :orchard => [:tidy]
-    :shuffle => [:tidy, :shuffled]
-    :block | :streak => [:shuffled, :squares]
+    :shuffle => [:shuffled, :tidy]
+    :block | :streak => [:squares, :shuffled]
+    :redraw => [:drawn, :surveyed]
   }
 }

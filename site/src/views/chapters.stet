@@ -5,6 +5,7 @@ import ../rules/crop
 import ../rules/planting { Cut }
 import ../rules/story { Chapter }
 import ../rules/study { field_count }
+import ./redraw { Redraw }
 import ./scoreboard { Scoreboard }
 
 pub view Chapters() {
@@ -15,6 +16,7 @@ pub view Chapters() {
   <Shuffle/>
   <Block/>
   <Streak/>
+  <Section chapter={:redraw}><Redraw/></Section>
 }
 
 view Section(chapter: Chapter, children: view()) {

@@ -2,15 +2,21 @@
 import ../rules/fence { cell_size }
 import ../rules/figures { bushels }
 import ../rules/grid { Cell, column_of, row_of }
+import ../rules/planting { Planting }
 import ../rules/study { Trial }
 import ../rules/wheat { Wheat }
+
+// A block is known by where it lies, so that it stays put when another is removed.
+fn key_of(planted: Planting, replicate: Int) -> Int {
+  if planted.is_blocked { planted.replicates[replicate].sorted()[0] } else { replicate }
+}
 
 // A plot keeps its element from one layout to the next, so it slides to its new place.
 pub view Plots(trial: Trial) {
   cut = trial.planting.cut
 
   <div class="plots" style.--width={cut.width} style.--height={cut.height}>
-    for at, plots in trial.planting.replicates key at {
+    for at, plots in trial.planting.replicates key key_of(trial.planting, at) {
       for wheat in Wheat.all key wheat {
         plot = plots[Int(wheat)]
         <div

@@ -68,11 +68,12 @@ table label_of(outcome: Outcome, has_verdict: Bool) -> Str {
   :wrong       | true  => "wrong winner"
 }
 
+// Without a pointer, the same trials are reached by the counts under the dots.
 view Dots(results: Tally, marked: Int?, on.pick: Int) {
   <svg
     class="dots"
     viewBox="0 0 {dots_across * pitch} {dots_down * pitch}"
-    aria-hidden="true"
+    role="presentation"
     on.click={on.pick(results.order[place_under(event)])}
   >
     for outcome in Outcome.all key outcome {

@@ -2,6 +2,7 @@
 import icons { Icon }
 import ../reader
 import ../rules/study { Trial, field_count }
+import ./drawing_pad { DrawingPad }
 import ./findings { Verdict, YieldChart }
 import ./plots { Fences, Plots }
 import ./quarters { Quarters }
@@ -29,6 +30,7 @@ view Uncovered(trial: Trial, has_verdict: Bool) {
     <SoilMap terrain={trial.field.terrain}/>
     <Plots trial={trial}/>
     if trial.planting.is_blocked { <Fences blocks={trial.planting.replicates}/> }
+    if reader.layout == :drawn { <DrawingPad/> }
   </div>
   <SoilKey terrain={trial.field.terrain}/>
   <div class="findings">

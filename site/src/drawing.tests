@@ -1,0 +1,138 @@
+import test_tabs { BrowserTab, css }
+import ./steps { counts, go_to, open_story, shows_block, sown }
+
+with test_tabs
+
+fn open_pad() -> BrowserTab {
+  tab = open_story()
+  go_to(tab, :redraw)
+  tab
+}
+
+fn middle_of(tab: BrowserTab, cell: Int) -> (F64, F64) {
+  side = tab.bounding_box(css(".pad")).width / 8.0
+  ((F64(cell % 8) + 0.5) * side, (F64(cell / 8) + 0.5) * side)
+}
+
+// With one cell, this is a click.
+fn drag_over(tab: BrowserTab, cells: [Int]) {
+  for at, cell in cells {
+    (x, y) = middle_of(tab, cell)
+    tab.point_at(css(".pad"), x, y)
+    if at == 0 { tab.pointer_down() }
+  }
+
+  tab.pointer_up()
+}
+
+fn touch(tab: BrowserTab, from: Int, to: Int, finger: Int = 1) {
+  (start, end) = (middle_of(tab, from), middle_of(tab, to))
+  tab.finger_down(css(".pad"), start.0, start.1, finger: finger)
+  tab.finger_move(css(".pad"), end.0, end.1, finger: finger)
+}
+
+fn progress(tab: BrowserTab) -> Text { tab.texts(css(".progress"))[0] }
+
+fn picked(tab: BrowserTab) -> Int { tab.count(css(".pad [aria-pressed=true]")) }
+
+test "a drag fences a block and leaves the rest of those it cut fallow, until it's undone" {
+  tab = open_pad()
+  (before, score) = (sown(tab), counts(tab, "#redraw .layout-drawn"))
+  expect score == counts(tab, "#streak .layout-squares")
+  drag_over(tab, [8, 9, 10, 18])
+  expect shows_block(tab, [8, 9, 10, 18])
+  expect progress(tab) == "6 blocks. 8 plots lie fallow until they're fenced."
+  expect tab.count(css(".plot")) == 24 and counts(tab, "#redraw .layout-drawn") != score
+  tab.click("Undo")
+  expect sown(tab) == before and counts(tab, "#redraw .layout-drawn") == score
+  expect tab.is_disabled("Undo")
+}
+
+test "a quick drag along a whole row makes one block, and no more" {
+  tab = open_pad()
+  drag_over(tab, [0, 7])
+  expect shows_block(tab, [0, 1, 2, 3]) and picked(tab) == 0
+}
+
+test "taps make a T, and a second tap drops a plot" {
+  tab = open_pad()
+  for cell in [0, 1, 8, 8, 2] { drag_over(tab, [cell]) }
+
+  expect progress(tab) == "3 of 4 plots picked. Add one that shares a side."
+  drag_over(tab, [9])
+  expect shows_block(tab, [0, 1, 2, 9])
+}
+
+test "a drag that ends off the field can be taken up again" {
+  tab = open_pad()
+  drag_over(tab, [16, 24, 40])
+  expect picked(tab) == 2
+  drag_over(tab, [24, 26])
+  expect shows_block(tab, [16, 24, 25, 26])
+}
+
+test "a second finger is ignored, and an interrupted touch changes no block" {
+  tab = open_pad()
+  touch(tab, 0, 1)
+  touch(tab, 9, 10, finger: 2)
+  tab.cancel_touch()
+  expect picked(tab) == 2 and tab.count(css(".rail")) == 8
+  touch(tab, 28, 31)
+  tab.finger_up()
+  expect shows_block(tab, [28, 29, 30, 31])
+}
+
+test "a finger's tap picks a plot once" {
+  tab = open_pad()
+  tab.tap(css("#cell-5"))
+  expect picked(tab) == 1
+}
+
+test "the keys draw a block, and Escape gives up on one" {
+  tab = open_pad()
+  tab.press_in("Row 1, column 1, block 1", "enter")
+  tab.press("escape")
+  expect picked(tab) == 0
+  for key in ["left", "space", "down", "space", "down", "space", "right", "enter"] {
+    tab.press(key)
+  }
+
+  expect shows_block(tab, [0, 8, 16, 17])
+}
+
+test "Undo takes a half-drawn block first, and a button pressed twice is one step" {
+  tab = open_pad()
+  tab.click("Rows")
+  tab.click("Rows")
+  drag_over(tab, [0, 8])
+  tab.click("Undo")
+  expect picked(tab) == 0 and shows_block(tab, [0, 1, 2, 3])
+  tab.click("Undo")
+  expect tab.is_disabled("Undo")
+}
+
+test "an empty field, or one with a single block, has no clear winner" {
+  tab = open_pad()
+  tab.click("Clear")
+  expect counts(tab, "#redraw .layout-drawn") == [0, 0, 500, 0] and tab.count(css(".plot")) == 0
+  drag_over(tab, [0, 3])
+  expect tab.texts(css(".verdict"))
+    == ["No clear winner It takes two plots of each wheat to measure the noise."]
+}
+
+test "columns do worse than rows, and drawing along the streak matches the surveyor" {
+  set_time_limit(120s)
+  tab = open_pad()
+  tab.click("Columns")
+  across = counts(tab, "#redraw .layout-drawn")[0]
+  tab.click("Rows")
+  surveyor = counts(tab, "#redraw .layout-surveyed")
+  expect across < counts(tab, "#redraw .layout-drawn")[0] < surveyor[0]
+
+  // The order in which blocks and their plots are drawn makes no difference.
+  for block in reverse blocks.surveyed.blocks {
+    drag_over(tab, block.cells.reversed().map(cell => Int(cell)))
+  }
+
+  expect counts(tab, "#redraw .layout-drawn") == surveyor
+}

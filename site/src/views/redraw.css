@@ -1,0 +1,2 @@
+.tools { --gap: .35rem }
+.progress { margin-block: -.4rem }
