@@ -1,14 +1,18 @@
 // What the reader has done so far.
 import ./drawing
 import ./rules/blocks
+import ./rules/crop { Edge }
 import ./rules/opening { Opening }
 import ./rules/planting { Cut, Pattern }
+import ./rules/soil { Ground }
 import ./rules/story { Chapter, Land, Layout }
 import ./rules/study { Design, Study, field_count }
 import ./rules/wheat { Wheat }
 
 pub var own = Opening()
 pub var cut = Cut.sixteenths
+pub var own_ground = Ground { patches: 6, orchard: 6, streak: 0 }
+pub var own_edge: Edge = story.usual_edge
 var draw = story.seed
 
 // These three say which trial is on the stage.
@@ -19,10 +23,12 @@ pub var field_number = 0
 live patchy_fields = study.survey(story.patchy, story.seed)
 live orchard_fields = study.survey(story.orchard, story.seed)
 live wet_fields = study.survey(story.wet, story.seed)
+live made_up_fields = study.survey(@own_ground, story.seed)
 
 live patchy = Study { fields: @patchy_fields, edge: story.usual_edge, draw: @draw }
 live orchard = Study { fields: @orchard_fields, edge: story.usual_edge, draw: @draw }
 live wet = Study { fields: @wet_fields, edge: story.usual_edge, draw: @draw }
+live made_up = Study { fields: @made_up_fields, edge: @own_edge, draw: @draw }
 
 pub live own_trial = @patchy.trial(design_of(:quarters), 0)
 pub live trial = study_of(@chapter.land).trial(design_of(@layout), @field_number)
@@ -32,6 +38,7 @@ pub fn study_of(land: Land) -> Study {
     :patchy => @patchy
     :orchard => @orchard
     :wet => @wet
+    :made_up => @made_up
   }
 }
 
@@ -87,4 +94,14 @@ pub fn recut(to: Cut) {
 pub fn reshuffle(to: Chapter, wanted: Layout) {
   @draw += 1
   show_layout(to, wanted)
+}
+
+pub fn set_ground(ground: Ground) {
+  @own_ground = ground
+  turn_to(:workshop)
+}
+
+pub fn set_edge(edge: Edge) {
+  @own_edge = edge
+  turn_to(:workshop)
 }

@@ -116,3 +116,25 @@ test "squares help a lot on the patchy farm, and little on the wet one" {
   gain = counts(tab, "#streak .layout-squares")[0] - counts(tab, "#streak .layout-shuffled")[0]
   expect 0 <= gain < 40
 }
+
+test "her own ground gives the same scores as the farm that it copies" {
+  tab = open_story()
+  tab.type("Patches", "4")
+  tab.type("Old orchard", "12")
+  expect counts(tab, "#workshop .layout-tidy") == counts(tab, "#orchard")
+  expect caption(tab) == "Field 1 of 500 · Square blocks" and tab.count(css(".water")) == 0
+  tab.type("Old orchard", "0")
+  tab.type("Wet streak", "13")
+  expect counts(tab, "#workshop .layout-squares") == counts(tab, "#streak .layout-squares")
+  expect tab.count(css(".water")) > 0
+}
+
+test "on even ground every layout finds a big edge, and the other chapters keep their scores" {
+  tab = open_story()
+  before = counts(tab, "#block")
+  tab.type("Patches", "0")
+  tab.type("Old orchard", "0")
+  tab.type("Cricket's edge", "10")
+  expect tab.texts(css("#workshop .rate b")) == ["100%", "100%", "100%", "100%"]
+  expect counts(tab, "#block") == before
+}

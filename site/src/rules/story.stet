@@ -12,7 +12,7 @@ pub const patchy = Ground { patches: 11 }
 pub const orchard = Ground { patches: 4, orchard: 12 }
 pub const wet = Ground { patches: 4, streak: 13 }
 
-pub type Land = patchy | orchard | wet
+pub type Land = patchy | orchard | wet | made_up
 
 // A layout is a place on a scoreboard. The reader's choices decide just which design it stands for.
 pub type Layout = quarters | recut | tidy | shuffled | squares | surveyed | drawn
@@ -40,6 +40,7 @@ pub table Chapter | title: Str                 | land: Land | has_verdict: Bool 
   block           | "Compare neighbors"        | :patchy    | true
   streak          | "Then comes a wet streak"  | :wet       | true
   redraw          | "Redraw the blocks"        | :wet       | true
+  workshop | "Now you be the ground" | :made_up | true
 }
 
 // The layouts that a chapter compares. It opens on the first, and the others are its rivals.
@@ -51,5 +52,6 @@ pub fn Chapter.layouts(self) -> List<Layout> {
     :shuffle => [:shuffled, :tidy]
     :block | :streak => [:squares, :shuffled]
     :redraw => [:drawn, :surveyed]
+    :workshop => [:squares, :drawn, :shuffled, :tidy]
   }
 }

@@ -7,6 +7,7 @@ import ../rules/story { Chapter }
 import ../rules/study { field_count }
 import ./redraw { Redraw }
 import ./scoreboard { Scoreboard }
+import ./workshop { Workshop }
 
 pub view Chapters() {
   <Again/>
@@ -17,6 +18,7 @@ pub view Chapters() {
   <Block/>
   <Streak/>
   <Section chapter={:redraw}><Redraw/></Section>
+  <Section chapter={:workshop}><Workshop/></Section>
 }
 
 view Section(chapter: Chapter, children: view()) {
