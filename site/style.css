@@ -53,11 +53,12 @@ body { background: var(--paper) }
 
 h2 { margin: 0; font: 700 2rem / 1.1 var(--font-heading); letter-spacing: -.01em }
 :where(.chapter) p { margin: 0; font: 1.16rem / 1.45 var(--font-heading) }
+button.primary { min-height: 3rem; padding-inline: 1.5rem; font-size: 1rem }
 dfn { font-style: normal; font-weight: 700; box-shadow: inset 0 -.35em #e9a31955 }
 .segmented, .chapter > button { align-self: start }
 
 @media (max-width: 860px) and (orientation: portrait) {
-  .scrolly { display: block; padding-inline: 1rem }
+  .scrolly { display: block; min-height: 100vh; padding-inline: 1rem }
   .story { max-width: 34rem; margin-inline: auto }
   .chapter { justify-content: start; min-height: 70vh; padding-block: 1.25rem 4rem }
   /* Whatever is scrolled to has to clear the stage. */

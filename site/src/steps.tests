@@ -13,6 +13,7 @@ pub fn harvest_and_name(tab: BrowserTab, wheat: Str) {
 // Opens the page, and plays the first trial so that the rest of the story is there.
 pub fn open_story() -> BrowserTab {
   tab = open_tab("/")
+  tab.set_reduced_motion(true)
   harvest_and_name(tab, "Bluejay")
   tab
 }

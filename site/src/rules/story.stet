@@ -40,7 +40,7 @@ pub table Chapter | title: Str                 | land: Land | has_verdict: Bool 
   block           | "Compare neighbors"        | :patchy    | true
   streak          | "Then comes a wet streak"  | :wet       | true
   redraw          | "Redraw the blocks"        | :wet       | true
-  workshop | "Now you be the ground" | :made_up | true
+  workshop        | "Now you be the ground"    | :made_up   | true
 }
 
 // The layouts that a chapter compares. It opens on the first, and the others are its rivals.

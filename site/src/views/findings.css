@@ -28,3 +28,9 @@
 .grain { width: .62em; height: .62em; border-radius: 50%; opacity: .6 }
 .mean { width: 4px; height: 1.5em; border-radius: 2px; box-shadow: 0 0 0 1px var(--panel) }
 .average { font-variant-numeric: tabular-nums; text-align: right }
+
+/* A verdict that only sometimes wrapped would make the field jump. */
+@media (max-width: 1180px), (max-height: 690px) {
+  .verdict { flex-direction: column }
+  .verdict span { font-size: min(1em, 3vw) }
+}

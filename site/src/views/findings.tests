@@ -20,7 +20,6 @@ test "before the chapter on noise, the stage only says which wheat is on top" {
 // The averages and the noise were worked out separately from these yields.
 test "the chart and the verdict follow from the yields on the plots" {
   tab = open_story()
-  tab.set_reduced_motion(true)
   go_to(tab, :noise)
   expect yields(tab) == [
     541, 582, 568, 564, 598, 622, 654, 654, 743, 675, 750, 649, 660, 653, 724, 704,
@@ -38,7 +37,6 @@ test "the chart and the verdict follow from the yields on the plots" {
 
 test "a winner's bar is clear of the band" {
   tab = open_story()
-  tab.set_reduced_motion(true)
   go_to(tab, :noise)
   tab.click(css("#noise button.right"))
   expect tab.texts(css(".verdict b")) == ["Cricket wins"]

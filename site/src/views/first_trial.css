@@ -1,4 +1,3 @@
 .stack { outline: none }
 .ballot { display: grid; grid-template-columns: 1fr 1fr; gap: .5rem }
 .ballot button { justify-content: space-between; min-height: 3rem }
-.primary { min-height: 3rem; padding-inline: 1.5rem; font-size: 1rem }

@@ -35,7 +35,7 @@ view Naming() {
   <h2>"Which wheat is best?"</h2>
   <p>
     "The grain is weighed, in bushels per acre. All four had the same rain, the same sun and the "
-    "same care. Name your winner."
+    "same care. Name your winner, and the story goes on."
   </p>
   <div class="ballot">
     for wheat in Wheat.all key wheat {

@@ -54,5 +54,6 @@
 
 .fences { position: absolute; inset: 0; width: 100%; height: 100%; fill: none; stroke-linecap: round }
 .fences g { animation: fade-in .6s }
-.shadow { stroke: #fffdf7cc; stroke-width: 5.5 }
-.rail { stroke: var(--ink); stroke-width: 2.5 }
+.fences path { vector-effect: non-scaling-stroke }
+.shadow { stroke: #fffdf7cc; stroke-width: max(3.5px, .7cqw) }
+.rail { stroke: var(--ink); stroke-width: max(1.7px, .32cqw) }

@@ -11,16 +11,41 @@ pub view Workshop() {
     "blocks may fail to find the winner, but they very seldom name the wrong one."
   </p>
   <div class="dials">
-    <Dial label="Patches" amount={ground.patches} on.set={reader.set_ground(Ground { ..ground, patches: value })}/>
-    <Dial label="Old orchard" amount={ground.orchard} on.set={reader.set_ground(Ground { ..ground, orchard: value })}/>
-    <Dial label="Wet streak" amount={ground.streak} on.set={reader.set_ground(Ground { ..ground, streak: value })}/>
-    <Dial label="{crop.best.title}'s edge" amount={reader.own_edge} least={1} most={10} on.set={reader.set_edge(value)}/>
+    <Dial
+      label="Patches"
+      amount={ground.patches}
+      on.set={reader.set_ground(Ground { ..ground, patches: value })}
+    />
+    <Dial
+      label="Old orchard"
+      amount={ground.orchard}
+      on.set={reader.set_ground(Ground { ..ground, orchard: value })}
+    />
+    <Dial
+      label="Wet streak"
+      amount={ground.streak}
+      on.set={reader.set_ground(Ground { ..ground, streak: value })}
+    />
+    <Dial
+      label="{crop.best.title}'s edge"
+      amount={reader.own_edge}
+      least={1}
+      most={10}
+      on.set={reader.set_edge(value)}
+    />
   </div>
 }
 
 view Dial(label: Str, amount: Int, on.set: Int, least: Int = 0, most: Int = 15) {
   <label>
     <span>{label}<span class="muted">" {amount} bu"</span></span>
-    <input type="range" aria-label={label} min={least} max={most} value={amount} on.input={on.set(value)}/>
+    <input
+      type="range"
+      aria-label={label}
+      min={least}
+      max={most}
+      value={amount}
+      on.input={on.set(value)}
+    />
   </label>
 }
