@@ -91,3 +91,8 @@ test "on a phone, each chapter starts below the field, and nothing spills sidewa
   tab.click("Chart of yields")
   expect tab.is_visible(css(".chart"))
 }
+
+test "the story stands up to random use" {
+  set_time_limit(120s)
+  open_story().run_random_steps(40)
+}

@@ -127,7 +127,10 @@ test "columns do worse than rows, and drawing along the streak matches the surve
   across = counts(tab, "#redraw .layout-drawn")[0]
   tab.click("Rows")
   surveyor = counts(tab, "#redraw .layout-surveyed")
-  expect across < counts(tab, "#redraw .layout-drawn")[0] < surveyor[0]
+  along = counts(tab, "#redraw .layout-drawn")[0]
+  expect across < along < surveyor[0]
+  expect progress(tab)
+    == "8 blocks. You're {surveyor[0] - along} right winners behind the surveyor."
 
   // The order in which blocks and their plots are drawn makes no difference.
   for block in reverse blocks.surveyed.blocks {
@@ -135,4 +138,5 @@ test "columns do worse than rows, and drawing along the streak matches the surve
   }
 
   expect counts(tab, "#redraw .layout-drawn") == surveyor
+  expect progress(tab) == "You've matched our surveyor. Would you like a job?"
 }

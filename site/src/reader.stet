@@ -11,9 +11,9 @@ import ./rules/wheat { Wheat }
 
 pub var own = Opening()
 pub var cut = Cut.sixteenths
-pub var own_ground = Ground { patches: 6, orchard: 6, streak: 0 }
+pub var own_ground = Ground { patches: 6, orchard: 9, streak: 0 }
 pub var own_edge: Edge = story.usual_edge
-var draw = story.seed
+var draw = story.first_draw
 
 // These three say which trial is on the stage.
 pub var chapter = Chapter.plant

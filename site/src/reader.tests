@@ -80,10 +80,14 @@ test "on the orchard, shuffling all but does away with wrong winners" {
   tab = open_story()
   go_to(tab, :orchard)
   expect tab.has_text(css(".verdict"), " wins") and not tab.has_text(css(".verdict"), "Cricket")
+  expect tab.is_visible("Fooled")
+  tab.click(css("#orchard button.right"))
+  expect not tab.is_visible("Fooled")
   tidy = counts(tab, "#shuffle .layout-tidy")
   shuffled = counts(tab, "#shuffle .layout-shuffled")
   expect tidy == counts(tab, "#orchard") and tidy.sum() == 500 and shuffled.sum() == 500
   expect tidy[3] > 250 and shuffled[3] < 5
+  expect tab.texts(css("#orchard .rate")) == ["{(tidy[3] + 2) / 5}% clear and wrong"]
 }
 
 test "shuffling again moves the wheats, and leaves the soil and the tidy score alone" {

@@ -1,11 +1,13 @@
 // The settings that the story is told with.
 import ./planting { Cut }
 import ./soil { Ground }
+import ./study { Outcome }
 import ./wheat { wheat_count }
 
-// This seed was chosen for its first field, which makes each chapter's point. The other 499 fields
-// played no part in the choice.
+// These were chosen so that the first field makes each chapter's point. The other 499 fields played
+// no part in the choice.
 pub const seed = 14595
+pub const first_draw = 7
 
 pub const usual_edge = 4
 pub const patchy = Ground { patches: 11 }
@@ -54,4 +56,9 @@ pub fn Chapter.layouts(self) -> List<Layout> {
     :redraw => [:drawn, :surveyed]
     :workshop => [:squares, :drawn, :shuffled, :tidy]
   }
+}
+
+// The outcome whose share is a chapter's headline figure.
+pub fn Chapter.spotlight(self) -> Outcome {
+  if @land == :orchard { :wrong } else { :right }
 }

@@ -4,6 +4,7 @@ import ../drawing
 import ../reader
 import ../rules/blocks { Blocking }
 import ../rules/sketch { Sketch }
+import ../rules/story { Chapter, Layout }
 import ../rules/wheat { wheat_count }
 
 fn start_from(blocking: Blocking) {
@@ -16,7 +17,15 @@ fn undo() {
   reader.show_layout(:redraw, :drawn)
 }
 
+fn right_winners(layout: Layout) -> Int {
+  reader.study_of(Chapter.redraw.land)
+    .outcomes(reader.design_of(layout))
+    .count(outcome => outcome == :right)
+}
+
 pub view Redraw() {
+  live shortfall = right_winners(:surveyed) - right_winners(:drawn)
+
   <p>
     "Drag across four neighboring plots, or tap them, to fence a new block. Keep wet with wet and "
     "dry with dry. Can you match our surveyor?"
@@ -36,16 +45,18 @@ pub view Redraw() {
       <Icon name={icons.undo_2}/>
     </button>
   </div>
-  <div class="progress muted" role="status">{progress_of(drawing.current)}</div>
+  <div class="progress muted" role="status">{progress_of(drawing.current, @shortfall)}</div>
 }
 
-fn progress_of(current: Sketch) -> Text {
+fn progress_of(current: Sketch, shortfall: Int) -> Text {
   made = current.blocking.blocks.size.with_noun("block", "blocks")
   if not current.draft.is_empty() {
     "{current.draft.size} of {wheat_count} plots picked. Add one that shares a side."
   } else if current.fallow_plots() > 0 {
     "{made}. {current.fallow_plots()} plots lie fallow until they're fenced."
+  } else if shortfall > 0 {
+    "{made}. You're {shortfall.with_noun("right winner", "right winners")} behind the surveyor."
   } else {
-    "{made}. Every plot is sown."
+    "You've {if shortfall == 0 { "matched" } else { "beaten" }} our surveyor. Would you like a job?"
   }
 }

@@ -14,7 +14,7 @@
 .title { display: flex; align-items: baseline; justify-content: space-between; gap: .5rem }
 .name { font-weight: 600 }
 .rate { color: var(--muted-foreground); font-size: .8rem; white-space: nowrap }
-.rate b { color: var(--right); font: 700 1.5rem / 1.1 var(--font-heading) }
+.rate b { color: var(--dot); font: 700 1.5rem / 1.1 var(--font-heading) }
 
 .right { --dot: var(--right) }
 .leans_right { --dot: light-dark(#b9d3b8, #3c5a45) }

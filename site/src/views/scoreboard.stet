@@ -33,9 +33,10 @@ view Score(chapter: Chapter, layout: Layout) {
       on.click={reader.show_layout(chapter, layout)}
     >
       <span class="name">{layout.title(reader.cut)}</span>
-      <span class="rate">
-        <b>{percent(@results.count(:right), field_count)}</b>
-        if chapter.has_verdict { " clear and right" } else { " right" }
+      <span class="rate {chapter.spotlight().name}">
+        <b>{percent(@results.count(chapter.spotlight()), field_count)}</b>
+        if chapter.has_verdict { " clear and" }
+        " {chapter.spotlight().name}"
       </span>
     </button>
     <Dots

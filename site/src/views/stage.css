@@ -13,7 +13,8 @@
 }
 
 header { display: flex; align-items: center; gap: .25rem; min-height: 2rem }
-.caption { flex: 1; margin: 0; color: var(--muted-foreground) }
+.caption { flex: 1; margin: 0; overflow: hidden; text-overflow: ellipsis; white-space: nowrap }
+.caption { color: var(--muted-foreground) }
 .caption b { color: var(--foreground) }
 
 .field {

@@ -59,6 +59,9 @@ view Caption() {
       </b>
       " · {reader.layout.title(reader.cut)}"
     </p>
+    if reader.chapter.has_verdict and study.outcome_of(reader.trial.harvest) == :wrong {
+      <span class="badge danger">"Fooled"</span>
+    }
     if not is_own {
       <button class="ghost icon small" aria-label="Previous field" on.click={reader.step_field(-1)}>
         <Icon name={icons.chevron_left}/>
