@@ -81,7 +81,29 @@ pub fn in_blocks(blocking: Blocking, edit rng: Rng) -> Planting {
 
   seed = rng.next()
   replicates = blocking.blocks.map(block => dealt(block, seed))
-  Planting { cut: :cells, replicates, is_blocked: true }
+  planted = Planting { cut: :cells, replicates, is_blocked: true }
+  prove every wheat: Wheat {
+    every at, block in blocking.blocks { block.cells.has(planted.plots_of(wheat)[at]) }
+  }
+
+  prove every at, block in blocking.blocks {
+    every wheat: Wheat {
+      planted.plots_of(wheat).count(plot => block.cells.has(plot)) == 1
+    }
+  } by {
+    only_its_own(blocking, planted.plots_of(wheat), at)
+  }
+
+  planted
+}
+
+// If one plot is taken from each block, a block holds just one of them, since blocks don't overlap.
+proof fn only_its_own(blocking: Blocking, plots: [Cell], at: Int) {
+  require plots.size == blocking.blocks.size, 0 <= at < plots.size
+  require every i, block in blocking.blocks { block.cells.has(plots[i]) }
+  claim plots.count(plot => blocking.blocks[at].cells.has(plot)) == 1
+
+  count_differs_at(plots, at, plot => blocking.blocks[at].cells.has(plot), _ => false)
 }
 
 // A block's order depends only on the seed and on which plots it has. So drawing one block leaves
