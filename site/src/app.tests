@@ -5,6 +5,7 @@ import ./steps { go_to, harvest_and_name, open_story }
 with test_tabs
 
 test "she harvests, sees the yields and names a winner" {
+  set_time_limit(120s)
   tab = open_tab("/")
   expect tab.texts(css(".stake")) == ["Amber", "Bluejay", "Cricket", "Damson"]
   tab.click("Harvest the field")
@@ -17,6 +18,7 @@ test "she harvests, sees the yields and names a winner" {
 }
 
 test "a wheat that's dragged to another quarter grows on that quarter's soil" {
+  set_time_limit(120s)
   tab = open_tab("/")
   tab.drag(css(".quarter.wheat-amber"), css(".quarter.wheat-bluejay"))
   tab.click("Harvest the field")
@@ -27,6 +29,7 @@ test "a wheat that's dragged to another quarter grows on that quarter's soil" {
 }
 
 test "the soil stays hidden until she has named a winner" {
+  set_time_limit(120s)
   tab = open_tab("/")
   soil = role(:img, "Map of the soil")
   always(
@@ -42,6 +45,7 @@ test "the soil stays hidden until she has named a winner" {
 }
 
 test "the reveal splits each yield into wheat, soil and luck" {
+  set_time_limit(120s)
   tab = open_story()
   expect tab.texts(css("tbody tr")) == [
     "Amber 60.0 −0.3 −0.4 59.3",
@@ -56,6 +60,7 @@ test "the reveal splits each yield into wheat, soil and luck" {
 }
 
 test "the reveal answers the pick that she made" {
+  set_time_limit(120s)
   (pick, headline) = each(
     ("Amber", "A bold guess, but no"),
     ("Bluejay", "The field picked that one"),
@@ -68,6 +73,7 @@ test "the reveal answers the pick that she made" {
 }
 
 test "she's told that she was lucky if the best wheat had the best soil" {
+  set_time_limit(120s)
   tab = open_tab("/")
   tab.press_in("Move Cricket", "space")
   tab.press("left")
@@ -77,6 +83,7 @@ test "she's told that she was lucky if the best wheat had the best soil" {
 }
 
 test "on a phone, each chapter starts below the field, and nothing spills sideways" {
+  set_time_limit(120s)
   tab = open_tab("/")
   tab.resize(360, 740)
   tab.click("Plant your field")

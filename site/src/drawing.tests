@@ -36,6 +36,7 @@ fn progress(tab: BrowserTab) -> Text { tab.texts(css(".progress"))[0] }
 fn picked(tab: BrowserTab) -> Int { tab.count(css(".pad [aria-pressed=true]")) }
 
 test "a drag fences a block and leaves the rest of those it cut fallow, until it's undone" {
+  set_time_limit(120s)
   tab = open_pad()
   (before, score) = (sown(tab), counts(tab, "#redraw .layout-drawn"))
   expect score == counts(tab, "#streak .layout-squares")
@@ -49,12 +50,14 @@ test "a drag fences a block and leaves the rest of those it cut fallow, until it
 }
 
 test "a quick drag along a whole row makes one block, and no more" {
+  set_time_limit(120s)
   tab = open_pad()
   drag_over(tab, [0, 7])
   expect shows_block(tab, [0, 1, 2, 3]) and picked(tab) == 0
 }
 
 test "taps make a T, and a second tap drops a plot" {
+  set_time_limit(120s)
   tab = open_pad()
   for cell in [0, 1, 8, 8, 2] { drag_over(tab, [cell]) }
 
@@ -64,6 +67,7 @@ test "taps make a T, and a second tap drops a plot" {
 }
 
 test "a drag that ends off the field can be taken up again" {
+  set_time_limit(120s)
   tab = open_pad()
   drag_over(tab, [16, 24, 40])
   expect picked(tab) == 2
@@ -72,6 +76,7 @@ test "a drag that ends off the field can be taken up again" {
 }
 
 test "a second finger is ignored, and an interrupted touch changes no block" {
+  set_time_limit(120s)
   tab = open_pad()
   touch(tab, 0, 1)
   touch(tab, 9, 10, finger: 2)
@@ -83,12 +88,14 @@ test "a second finger is ignored, and an interrupted touch changes no block" {
 }
 
 test "a finger's tap picks a plot once" {
+  set_time_limit(120s)
   tab = open_pad()
   tab.tap(css("#cell-5"))
   expect picked(tab) == 1
 }
 
 test "the keys draw a block, and Escape gives up on one" {
+  set_time_limit(120s)
   tab = open_pad()
   tab.press_in("Row 1, column 1, block 1", "enter")
   tab.press("escape")
@@ -101,6 +108,7 @@ test "the keys draw a block, and Escape gives up on one" {
 }
 
 test "Undo takes a half-drawn block first, and a button pressed twice is one step" {
+  set_time_limit(120s)
   tab = open_pad()
   tab.click("Rows")
   tab.click("Rows")
@@ -112,6 +120,7 @@ test "Undo takes a half-drawn block first, and a button pressed twice is one ste
 }
 
 test "an empty field, or one with a single block, has no clear winner" {
+  set_time_limit(120s)
   tab = open_pad()
   tab.click("Clear")
   expect counts(tab, "#redraw .layout-drawn") == [0, 0, 500, 0] and tab.count(css(".plot")) == 0

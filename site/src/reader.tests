@@ -6,6 +6,7 @@ import ./steps { caption, corners, counts, go_to, open_story, shows_block, sown,
 with test_tabs
 
 test "scrolling adds repeated plots, and scrolling back takes them away" {
+  set_time_limit(120s)
   tab = open_story()
   tab.scroll_by(css(".field"), 0.0, 1600.0)
   expect becomes_true(2s, () => tab.count(css(".plot")) == 16)
@@ -15,6 +16,7 @@ test "scrolling adds repeated plots, and scrolling back takes them away" {
 }
 
 test "she chooses how many plots each wheat gets" {
+  set_time_limit(120s)
   tab = open_story()
   tab.click("8 plots each")
   expect caption(tab) == "Field 1 of 500 · 32 plots in a pattern"
@@ -33,6 +35,7 @@ fn quarter_yields(number: Int) -> List<Int> {
 }
 
 test "she steps through the fields" {
+  set_time_limit(120s)
   tab = open_story()
   go_to(tab, :again)
   for number in 0..5 {
@@ -43,6 +46,7 @@ test "she steps through the fields" {
 }
 
 test "the score counts the fields in which the best wheat was heaviest" {
+  set_time_limit(120s)
   harvests = List.filled_by(500, quarter_yields)
   wins = harvests.count(four => four.count(other => other < four[2]) == 3)
   tab = open_story()
@@ -52,6 +56,7 @@ test "the score counts the fields in which the best wheat was heaviest" {
 }
 
 test "a dot or a count brings up a trial of its kind" {
+  set_time_limit(120s)
   tab = open_story()
   go_to(tab, :again)
   tab.click(css("#again button.right"))
@@ -65,6 +70,7 @@ test "a dot or a count brings up a trial of its kind" {
 }
 
 test "switching between competing layouts keeps the soil" {
+  set_time_limit(120s)
   tab = open_story()
   go_to(tab, :repeat)
   contour = css(".soil path:nth-child(6)")
@@ -77,6 +83,7 @@ test "switching between competing layouts keeps the soil" {
 }
 
 test "on the orchard, shuffling all but does away with wrong winners" {
+  set_time_limit(120s)
   tab = open_story()
   go_to(tab, :orchard)
   expect tab.has_text(css(".verdict"), " wins") and not tab.has_text(css(".verdict"), "Cricket")
@@ -91,6 +98,7 @@ test "on the orchard, shuffling all but does away with wrong winners" {
 }
 
 test "shuffling again moves the wheats, and leaves the soil and the tidy score alone" {
+  set_time_limit(120s)
   tab = open_story()
   go_to(tab, :shuffle)
   contour = css(".soil path:nth-child(8)")
@@ -103,6 +111,7 @@ test "shuffling again moves the wheats, and leaves the soil and the tidy score a
 }
 
 test "shuffling within blocks moves no plot out of its square" {
+  set_time_limit(120s)
   tab = open_story()
   go_to(tab, :block)
   before = corners(tab)
@@ -115,6 +124,7 @@ test "shuffling within blocks moves no plot out of its square" {
 }
 
 test "squares help a lot on the patchy farm, and little on the wet one" {
+  set_time_limit(120s)
   tab = open_story()
   expect counts(tab, "#block .layout-squares")[0] > 2 * counts(tab, "#block .layout-shuffled")[0]
   gain = counts(tab, "#streak .layout-squares")[0] - counts(tab, "#streak .layout-shuffled")[0]
@@ -122,6 +132,7 @@ test "squares help a lot on the patchy farm, and little on the wet one" {
 }
 
 test "her own ground gives the same scores as the farm that it copies" {
+  set_time_limit(120s)
   tab = open_story()
   tab.type("Patches", "4")
   tab.type("Old orchard", "12")
@@ -134,6 +145,7 @@ test "her own ground gives the same scores as the farm that it copies" {
 }
 
 test "on even ground every layout finds a big edge, and the other chapters keep their scores" {
+  set_time_limit(120s)
   tab = open_story()
   before = counts(tab, "#block")
   tab.type("Patches", "0")

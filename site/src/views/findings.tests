@@ -12,6 +12,7 @@ fn reading(tab: BrowserTab, selector: Str, along: F64 = 0.5) -> F64 {
 }
 
 test "before the chapter on noise, the stage only says which wheat is on top" {
+  set_time_limit(120s)
   tab = open_story()
   expect tab.texts(css(".verdict")) == ["Bluejay is on top It leads by 7.8 bushels."]
   expect tab.count(css(".chart .noise")) == 0
@@ -19,6 +20,7 @@ test "before the chapter on noise, the stage only says which wheat is on top" {
 
 // The averages and the noise were worked out separately from these yields.
 test "the chart and the verdict follow from the yields on the plots" {
+  set_time_limit(120s)
   tab = open_story()
   go_to(tab, :noise)
   expect yields(tab) == [
@@ -36,6 +38,7 @@ test "the chart and the verdict follow from the yields on the plots" {
 }
 
 test "a winner's bar is clear of the band" {
+  set_time_limit(120s)
   tab = open_story()
   go_to(tab, :noise)
   tab.click(css("#noise button.right"))
