@@ -121,7 +121,7 @@ view Streak() {
       "of our squares are now part wet and part dry."
     </p>
     <p>
-      "A block only helps if its plots are alike. These do little better than no blocks at all."
+      "A block only helps if its plots are alike. These do about as badly as no blocks at all."
     </p>
   </Section>
 }

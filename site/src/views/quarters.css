@@ -9,7 +9,8 @@
   list-style: none;
 }
 
-.quarters > :global(li) { position: relative; margin: 0; padding: 0; border: 0; background: none }
+.quarters > :global(li:not(.lifted)) { position: relative }
+.quarters > :global(li) { margin: 0; padding: 0; border: 0; background: none }
 
 .quarters :global(button) {
   position: absolute;
