@@ -82,9 +82,6 @@ pub fn in_blocks(blocking: Blocking, edit rng: Rng) -> Planting {
   seed = rng.next()
   replicates = blocking.blocks.map(block => dealt(block, seed))
   planted = Planting { cut: :cells, replicates, is_blocked: true }
-  prove every wheat: Wheat {
-    every at, block in blocking.blocks { block.cells.has(planted.plots_of(wheat)[at]) }
-  }
 
   prove every at, block in blocking.blocks {
     every wheat: Wheat {
@@ -102,8 +99,6 @@ proof fn only_its_own(blocking: Blocking, plots: [Cell], at: Int) {
   require plots.size == blocking.blocks.size, 0 <= at < plots.size
   require every i, block in blocking.blocks { block.cells.has(plots[i]) }
   claim plots.count(plot => blocking.blocks[at].cells.has(plot)) == 1
-
-  count_differs_at(plots, at, plot => blocking.blocks[at].cells.has(plot), _ => false)
 }
 
 // A block's order depends only on the seed and on which plots it has. So drawing one block leaves

@@ -120,8 +120,6 @@ view Streak() {
       "On a third farm, a buried stream winds under every field and drowns the roots above it. Most "
       "of our squares are now part wet and part dry."
     </p>
-    <p>
-      "A block only helps if its plots are alike. These do about as badly as no blocks at all."
-    </p>
+    <p>"A block only helps if its plots are alike. These do about as badly as no blocks at all."</p>
   </Section>
 }
