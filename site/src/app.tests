@@ -1,6 +1,6 @@
 import test_tabs { css, open_tab, role, wait }
 import ./rules/story { Chapter }
-import ./steps { go_to, harvest_and_name, open_story }
+import ./steps { go_to, harvest_and_name, open_story, sown }
 
 with test_tabs
 
@@ -26,6 +26,13 @@ test "a wheat that's dragged to another quarter grows on that quarter's soil" {
 
   // Amber is truly a bushel better than Bluejay.
   expect tab.texts(css(".stake")) == ["Bluejay 58.3", "Amber 68.8", "Cricket 59.7", "Damson 60.0"]
+
+  // The later chapters repeat her pattern.
+  tab.click("Name Amber")
+  go_to(tab, :repeat)
+  expect sown(tab)[0] == "B.A.B.A."
+  go_to(tab, :orchard)
+  expect sown(tab)[0] == "BABABABA"
 }
 
 test "a wheat stays under the pointer while it's dragged" {

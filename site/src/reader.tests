@@ -67,6 +67,10 @@ test "a dot or a count brings up a trial of its kind" {
   expect yields(tab).max() != yields(tab)[2]
   expect tab.attribute(css("#again circle"), "cx") == "485"
   expect tab.attribute(css("#again circle"), "cy") == "35"
+
+  // The wins are drawn first, so none is in the last ten columns.
+  wins = tab.attribute(css("#again path.right"), "d") else ""
+  expect wins.starts_with("M5,5h0") and [405, 445, 485].all(x => not wins.contains("M{x},"))
 }
 
 test "switching between competing layouts keeps the soil" {
