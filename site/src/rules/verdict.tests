@@ -1,3 +1,5 @@
+import math { pi }
+
 // Cricket leads in each of three blocks, whose soils differ by far more than its lead.
 const uneven: List<List<Int>> = [[600, 580, 660, 590], [500, 470, 545, 510], [700, 690, 750, 680]]
 
@@ -45,6 +47,35 @@ test "enriching a whole block changes neither the noise nor the verdict" (bonus:
   expect harvest.noise() == 67 and harvest.winner() == Wheat.cricket
 }
 
+// The chance that Student's t falls between -t and t, by the closed forms for whole degrees of
+// freedom (Abramowitz and Stegun, 26.7.3 and 26.7.4).
+fn chance_within(t: F64, freedom: Int) -> F64 {
+  angle = (t / F64(freedom).sqrt()).atan()
+  var series = 0.0, weight = 1.0
+  for power in freedom % 2..freedom - 1 by 2 {
+    series += weight * angle.sin() * angle.cos().powi(power)
+    weight *= F64(power + 1) / F64(power + 2)
+  }
+
+  if freedom % 2 == 0 { series } else { (angle + series) * 2.0 / pi }
+}
+
+// The t that chance passes one time in twenty. It's found by halving, and never read from a table.
+fn critical_t(freedom: Int) -> F64 {
+  var low = 0.0, high = 20.0
+  for _ in 0..40 {
+    middle = (low + high) / 2.0
+    if chance_within(middle, freedom) < 0.95 { low = middle } else { high = middle }
+  }
+
+  low.round_to(3)
+}
+
+test "each entry of the table is Student's t, to three places" {
+  freedom = each(1..=28)
+  expect student_t[freedom - 1] == critical_t(freedom)
+}
+
 // The textbook's route to the noise, by sums of squares and not by residuals.
 fn textbook_noise(rows: [List<Int>], is_blocked: Bool) -> F64 {
   (repeats, plots) = (rows.size, rows.size * 4)
@@ -54,7 +85,7 @@ fn textbook_noise(rows: [List<Int>], is_blocked: Bool) -> F64 {
   blocks = if is_blocked { repeats * rows.sum(row => row.sum().pow(2)) - correction } else { 0 }
   freedom = plots - 4 - (if is_blocked { repeats - 1 } else { 0 })
   mean_square = F64(all - wheats - blocks) / F64(plots * freedom)
-  F64(repeats) * student_t[freedom - 1] * (2.0 * mean_square / F64(repeats)).sqrt()
+  F64(repeats) * critical_t(freedom) * (2.0 * mean_square / F64(repeats)).sqrt()
 }
 
 test "the noise agrees with the textbook" (yields: [u8; 32], is_blocked: Bool) {
