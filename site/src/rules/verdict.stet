@@ -10,6 +10,16 @@ pub fn Harvest.repeats(self) -> Int { @replicates.size }
 // Every wheat has as many plots, so totals compare just as averages do, and need no rounding.
 pub fn Harvest.total(self, wheat: Wheat) -> Int { @replicates.sum(yields => yields[Int(wheat)]) }
 
+// These two are the rules as the office words them. Claims use them, and the code doesn't.
+pub spec fn Harvest.is_on_top(self, wheat: Wheat) -> Bool {
+  every other: Wheat { other == wheat or @total(other) < @total(wheat) }
+}
+
+pub spec fn Harvest.is_clear_winner(self, wheat: Wheat) -> Bool {
+  @noise() is some(noise)
+    and every other: Wheat { other == wheat or @total(wheat) - @total(other) > noise }
+}
+
 // Turns a total, or a gap between two, into bushels per acre on an average plot.
 pub fn Harvest.in_bushels(self, total: Int) -> F64 { F64(total) / F64(@repeats() * 10) }
 
@@ -26,20 +36,24 @@ fn Harvest.ahead_by(self, margin: Size) -> Wheat? {
 }
 
 // The wheat with the heaviest harvest. There's none after a tie.
-pub fn Harvest.leader(self) -> Wheat? { @ahead_by(0) }
+pub fn Harvest.leader(self) -> Wheat? {
+  claim every wheat: Wheat { (result == wheat) == @is_on_top(wheat) }
+
+  @ahead_by(0)
+}
 
 // The total that came second, which is the one that a winner has to clear.
 pub fn Harvest.second_total(self) -> Int {
+  // Two wheats reach it, and no more than one passes it. So after a tie it's the top total.
+  claim Wheat.all.count(wheat => @total(wheat) >= result) >= 2
+  claim Wheat.all.count(wheat => @total(wheat) > result) <= 1
+
   Wheat.all.map(wheat => @total(wheat)).sorted()[wheat_count - 2]
 }
 
 // The verdict. None means that there's no clear winner.
 pub fn Harvest.winner(self) -> Wheat? {
-  claim every wheat: Wheat {
-    (result == wheat)
-      == (@noise() is some(noise)
-        and every other: Wheat { other == wheat or @total(wheat) - @total(other) > noise })
-  }
+  claim every wheat: Wheat { (result == wheat) == @is_clear_winner(wheat) }
 
   // Growers are never sent to a wheat that another matched, or on the word of a single plot.
   claim if result is some(wheat) {
@@ -47,6 +61,13 @@ pub fn Harvest.winner(self) -> Wheat? {
   }
 
   @ahead_by(try @noise())
+}
+
+// The chart's band of noise starts at the second total, so it can't disagree with the verdict.
+pub proof fn only_a_winner_clears_the_band(harvest: Harvest, wheat: Wheat) {
+  claim if harvest.second_total() returns start and harvest.noise() returns some(width) {
+    harvest.is_clear_winner(wheat) == (harvest.total(wheat) > start + width)
+  }
 }
 
 // The widest gap between two totals that's put down to chance: the least significant difference,

@@ -35,6 +35,7 @@ test "one plot each never gives a winner, however far ahead it is" {
 test "a tie or an empty field has no leader" {
   tie = Harvest { replicates: [[7, 7, 1, 1], [7, 7, 1, 1]], is_blocked: false }
   expect tie.noise() == 0 and tie.leader() is none and tie.winner() is none
+  expect tie.second_total() == 14
 
   empty = Harvest { replicates: [], is_blocked: true }
   expect empty.leader() is none and empty.winner() is none
