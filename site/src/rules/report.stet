@@ -6,12 +6,32 @@ import ./wheat { Wheat }
 pub data Report { headline: Text, reason: Text }
 
 pub fn of(harvest: Harvest) -> Report {
+  claim every wheat: Wheat {
+    (result.headline == "{wheat.title} wins") == harvest.is_clear_winner(wheat)
+  }
+
+  claim (result.headline == "No clear winner")
+    == every wheat: Wheat { not harvest.is_clear_winner(wheat) }
+
+  // The reader is never told that a wheat won if another matched it, or it had only one plot.
+  claim every wheat: Wheat {
+    if result.headline == "{wheat.title} wins" {
+      harvest.replicates.size >= 2 and harvest.is_on_top(wheat)
+    }
+  }
+
   headline = if harvest.winner() is some(wheat) { "{wheat.title} wins" } else { "No clear winner" }
   Report { headline, reason: reason_for(harvest) }
 }
 
 // What someone would say who gave no thought to noise.
 pub fn at_face_value(harvest: Harvest) -> Report {
+  claim every wheat: Wheat {
+    (result.headline == "{wheat.title} is on top") == harvest.is_on_top(wheat)
+  }
+
+  claim (result.headline == "A tie") == every wheat: Wheat { not harvest.is_on_top(wheat) }
+
   leader = harvest.leader() else return Report { headline: "A tie", reason: tie }
   Report {
     headline: "{leader.title} is on top",

@@ -21,3 +21,45 @@ test "a report explains a tie, and a trial that's too small" {
     == "No clear winner. The top wheats yielded the same."
   expect said_of([]) == "No clear winner. It takes two plots of each wheat to measure the noise."
 }
+
+test "at face value, any lead will do" {
+  ahead = Harvest { replicates: [[600, 610, 500, 400], [620, 630, 520, 420]], is_blocked: false }
+  expect at_face_value(ahead)
+    == Report { headline: "Bluejay is on top", reason: "It leads by 1.0 bushels." }
+  expect at_face_value(Harvest { replicates: [[1, 7, 1, 7]], is_blocked: false })
+    == Report { headline: "A tie", reason: "The top wheats yielded the same." }
+}
+
+test "the figures bear out the headline, however close the call" (
+  yields: [u8; 32],
+  is_blocked: Bool,
+) {
+  (repeats, past_noise) = (each(2..=8), each(-1..=1))
+  var replicates =
+    List.filled_by(repeats, row => yields[row * 4..row * 4 + 4].map(amount => Int(amount)))
+  start = Harvest { replicates, is_blocked }
+  noise = start.noise() else panic("there are two plots each")
+
+  // Adding the same to each of Amber's plots brings its lead up to the noise, which stays as it
+  // was.
+  rival = max(start.total(:bluejay), max(start.total(:cricket), start.total(:damson)))
+  bonus = (rival + noise - start.total(:amber)).floor_div(repeats) + past_noise
+  for edit row in replicates { row[0] += bonus }
+  lead = start.total(:amber) + bonus * repeats - rival
+  if lead <= 0 { return }
+
+  report = of(Harvest { replicates, is_blocked })
+  numbers = report.reason.split(' ')
+    .list()
+    .filter_map(word => (word.strip_suffix(".") else word).to_float())
+  [gap, margin] = numbers else panic("{report.reason} should have two figures")
+  expect gap.is_near(F64(lead) / F64(repeats * 10), 0.0501)
+  expect margin.is_near(F64(noise) / F64(repeats * 10), 0.0501)
+  if past_noise > 0 {
+    expect report.headline == "Amber wins" and report.reason.contains("beyond") and gap > margin
+  } else {
+    expect report.headline == "No clear winner"
+      and report.reason.contains("within")
+      and gap <= margin
+  }
+}
