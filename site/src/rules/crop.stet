@@ -3,7 +3,7 @@ import ./grid { Cell }
 import ./planting { Cut, Planting }
 import ./soil { Field }
 import ./verdict { Harvest }
-import ./wheat { Wheat }
+import ./wheat { Wheat, wheat_count }
 
 pub const best = Wheat.cricket
 
@@ -29,7 +29,23 @@ pub data Growth { wheat: Int, soil: Int, luck: Int }
 
 pub fn Growth.harvested(self) -> Int { @wheat + @soil + @luck }
 
+// The average of some amounts over one plot's own cells.
+pub spec fn average_over(amounts: [Int], cut: Cut, plot: Cell) -> Int {
+  cut.cells_of(plot).sum(cell => amounts.get(cell) else 0) / (cut.width * cut.height)
+}
+
+// All that a yield is made of. What grows in the other plots plays no part.
+pub spec fn plot_yield(wheat: Wheat, edge: Edge, field: Field, cut: Cut, plot: Cell) -> Int {
+  true_yield(wheat, edge)
+    + average_over(field.soil, cut, plot)
+    + average_over(field.luck, cut, plot)
+}
+
 pub fn grow(wheat: Wheat, edge: Edge, field: Field, cut: Cut, plot: Cell) -> Growth {
+  claim result.wheat == true_yield(wheat, edge)
+  claim result.soil == average_over(field.soil, cut, plot)
+  claim result.luck == average_over(field.luck, cut, plot)
+
   cells = cut.cells_of(plot)
   Growth {
     wheat: true_yield(wheat, edge),
@@ -39,9 +55,40 @@ pub fn grow(wheat: Wheat, edge: Edge, field: Field, cut: Cut, plot: Cell) -> Gro
 }
 
 pub fn harvest(planting: Planting, field: Field, edge: Edge) -> Harvest {
+  claim result.is_blocked == planting.is_blocked
+
+  // Each plot is weighed once, and is booked to its own wheat and its own block.
+  claim result.replicates.size == planting.replicates.size
+  claim every yields in result.replicates { yields.size == wheat_count }
+  claim every at, plots in planting.replicates {
+    every wheat: Wheat {
+      result.replicates[at][Int(wheat)]
+        == plot_yield(wheat, edge, field, planting.cut, plots[Int(wheat)])
+    }
+  }
+
   replicates = planting.replicates.map(plots => {
     Wheat.all.map(wheat => grow(wheat, edge, field, planting.cut, plots[Int(wheat)]).harvested())
   })
 
   Harvest { replicates, is_blocked: planting.is_blocked }
+}
+
+// However the rest of the field is changed, a plot yields the same.
+pub proof fn other_ground_has_no_say(
+  wheat: Wheat,
+  edge: Edge,
+  one: Field,
+  other: Field,
+  cut: Cut,
+  plot: Cell,
+) {
+  require cut.is_plot(plot)
+  require every cell: Cell {
+    if cut.covers(plot, cell) {
+      one.soil.get(cell) == other.soil.get(cell) and one.luck.get(cell) == other.luck.get(cell)
+    }
+  }
+
+  claim plot_yield(wheat, edge, one, cut, plot) == plot_yield(wheat, edge, other, cut, plot)
 }
