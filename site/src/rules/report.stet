@@ -24,6 +24,14 @@ pub fn of(harvest: Harvest) -> Report {
   Report { headline, reason: reason_for(harvest) }
 }
 
+// If a harvest is ever made to carry more than its yields, the rest still has no say.
+pub proof fn same_yields_get_the_same_verdict(one: Harvest, other: Harvest) {
+  require one.replicates == other.replicates, one.is_blocked == other.is_blocked
+  claim if one.noise() returns noise { other.noise() == noise }
+  claim if one.winner() returns winner { other.winner() == winner }
+  claim if of(one) returns said { of(other) == said }
+}
+
 // What someone would say who gave no thought to noise.
 pub fn at_face_value(harvest: Harvest) -> Report {
   claim every wheat: Wheat {
