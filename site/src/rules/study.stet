@@ -11,6 +11,17 @@ pub const field_count = 500
 
 pub type Design = tidy(Pattern, Cut) | shuffled | blocked(Blocking)
 
+pub spec fn Design.allows(self, planted: Planting) -> Bool {
+  match self {
+    :tidy(pattern, cut) =>
+      planted.cut == cut and planted.shares_out_the_field() and planted.follows(pattern)
+    :shuffled => planted.cut == :cells and planted.shares_out_the_field()
+    :blocked(blocking) => planted.cut == :cells
+      and planted.replicates.size == blocking.blocks.size
+      and every at, block in blocking.blocks { is_permutation(planted.replicates[at], block.cells) }
+  }
+}
+
 // A trial with no clear winner leans right if the best wheat had the heaviest harvest.
 pub type Outcome = right | leans_right | leans_wrong | wrong
 
@@ -43,6 +54,10 @@ pub fn Study.trial(self, design: Design, number: Int) -> Trial {
   // Whatever the design, its trial of this number is harvested from the same field.
   claim identical(result.field, @fields[number])
   claim result.harvest == crop.harvest(result.planting, @fields[number], @edge)
+
+  // It's sown as the design says, and judged by blocks only if it was sown in them.
+  claim design.allows(result.planting)
+  claim result.harvest.is_blocked == (design is :blocked(_))
 
   // Fields use the streams from zero up, so these can't share one even if the seeds are equal.
   var rng = random.stream(@draw, -1 - number)
