@@ -4,6 +4,10 @@ import ./wheat { wheat_count }
 
 // Whether a cell can be added to a group, and leave it in one piece.
 pub fn can_join(group: [Cell], cell: Cell) -> Bool {
+  spec is_new = every other in group { other != cell }
+  spec touches = any other in group { are_neighbors(cell, other) }
+  claim result == (group.size == 0 or (is_new and touches))
+
   not group.has(cell) and (group.is_empty() or group.any(other => are_neighbors(other, cell)))
 }
 
@@ -30,7 +34,11 @@ pub fn Block.of(cells: [Cell]) -> Block? {
   Block { cells }
 }
 
-pub fn Block.overlaps(self, other: Block) -> Bool { @cells.any(cell => other.cells.has(cell)) }
+pub fn Block.overlaps(self, other: Block) -> Bool {
+  claim result == any cell: Cell { @cells.has(cell) and other.cells.has(cell) }
+
+  @cells.any(cell => other.cells.has(cell))
+}
 
 // The blocks that are marked out on a field. They needn't cover it.
 pub type Blocking { pub readonly blocks: List<Block> }
@@ -52,6 +60,9 @@ pub fn Blocking.add(edit self, block: Block) {
 }
 
 pub fn Blocking.block_at(self, cell: Cell) -> Int? {
+  claim every at, block in @blocks { (result == at) == block.cells.has(cell) }
+  claim if result is some(at) { 0 <= at < @blocks.size }
+
   @blocks.find_where(block => block.cells.has(cell))
 }
 
