@@ -56,3 +56,49 @@ test "with fewer than two blocks, no trial names a winner" {
   outcomes = study_of(patchy).outcomes(:blocked(blocking))
   expect not outcomes.has(:right) and not outcomes.has(:wrong)
 }
+
+// Blocks that were all dealt alike would be a tidy pattern again, though each was fair by itself.
+test "each block of each trial is shuffled by itself" {
+  study = study_of(patchy)
+  places = List.filled_by(field_count, number => {
+    plots = study.trial(:blocked(blocks.east_west), number).planting.plots_of(crop.best)
+    plots.map(plot => plot % 4)
+  })
+
+  // Two blocks should agree in 125 trials, with a standard deviation of 10.
+  for later in 1..8 {
+    for earlier in 0..later {
+      expect 85 <= places.count(trial => trial[earlier] == trial[later]) <= 165
+    }
+  }
+}
+
+test "each trial of a shuffled field gets a deal of its own" {
+  study = study_of(patchy)
+  deals = List.filled_by(field_count, number => study.trial(:shuffled, number).planting.replicates)
+  expect Set.of(deals).size == field_count
+}
+
+// This is what the noise is for, and it takes nothing from how the noise is worked out.
+test "among equal wheats that are shuffled, the ground picks a winner in under 5% of trials" {
+  study = study_of(Ground { patches: each(0, 15), orchard: each(0, 15), streak: each(0, 15) })
+  designs: List<Design> = [
+    :shuffled,
+    :blocked(blocks.squares),
+    :blocked(blocks.north_south),
+    :blocked(blocks.surveyed),
+  ]
+  for design in designs {
+    var winners = 0
+    for number in 0..field_count {
+      var level = study.trial(design, number).harvest
+      for edit yields in level.replicates {
+        for wheat in Wheat.all { yields[Int(wheat)] -= crop.true_yield(wheat, study.edge) }
+      }
+
+      if level.winner() is not none { winners += 1 }
+    }
+
+    expect winners < 25
+  }
+}
