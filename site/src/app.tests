@@ -48,12 +48,13 @@ test "a wheat stays under the pointer while it's dragged" {
   expect held.x.is_near(start.x + 40.0, 2.0) and held.y.is_near(start.y + 30.0, 2.0)
 }
 
-test "the soil stays hidden until she has named a winner" {
+test "the soil and the rest of the story stay hidden until she has named a winner" {
   set_time_limit(120s)
   tab = open_tab("/")
   soil = role(:img, "Map of the soil")
+  later = css(".chapter:not(#plant), .ending, .stage nav")
   always(
-    () => tab.count(soil) == 0 and tab.count(role(:table)) == 0,
+    () => tab.count(soil) == 0 and tab.count(role(:table)) == 0 and tab.count(later) == 0,
     () => {
       tab.click("Harvest the field")
       wait(5s)
@@ -61,7 +62,7 @@ test "the soil stays hidden until she has named a winner" {
   )
 
   tab.click("Name Amber")
-  expect tab.is_visible(soil) and tab.is_visible(role(:table))
+  expect tab.is_visible(soil) and tab.is_visible(role(:table)) and tab.count(later) == 11
 }
 
 test "the reveal splits each yield into wheat, soil and luck" {
