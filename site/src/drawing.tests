@@ -105,6 +105,9 @@ test "the keys draw a block, and Escape gives up on one" {
   }
 
   expect shows_block(tab, [0, 8, 16, 17])
+  for key in ["up", "left"] { tab.press(key) }
+
+  expect tab.is_focused(css("#cell-8"))
 }
 
 test "Undo takes a half-drawn block first, and a button pressed twice is one step" {

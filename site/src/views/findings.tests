@@ -37,6 +37,22 @@ test "the chart and the verdict follow from the yields on the plots" {
   expect reading(tab, ".chart .noise", along: 1.0).is_near(61.8 + 6.4, 0.1)
 }
 
+// These were worked out separately too. Without the blocks, the noise would be twice as wide.
+test "in blocks, the chart and the verdict both take the blocks out of the noise" {
+  set_time_limit(120s)
+  tab = open_story()
+  go_to(tab, :block)
+  expect yields(tab) == [
+    528, 531, 609, 587, 632, 649, 654, 593, 710, 733, 725, 649, 684, 653, 700, 704,
+    532, 528, 572, 509, 567, 573, 656, 570, 569, 572, 695, 614, 618, 568, 681, 571,
+  ]
+
+  expect tab.texts(css(".verdict"))
+    == ["Cricket wins Cricket leads by 5.7 bushels, beyond the noise of 3.1."]
+  expect reading(tab, ".chart .noise", along: 0.0).is_near(60.5, 0.1)
+  expect reading(tab, ".chart .noise", along: 1.0).is_near(60.5 + 3.05, 0.1)
+}
+
 test "a winner's bar is clear of the band" {
   set_time_limit(120s)
   tab = open_story()

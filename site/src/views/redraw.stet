@@ -60,3 +60,6 @@ fn progress_of(current: Sketch, shortfall: Int) -> Text {
     "You've {if shortfall == 0 { "matched" } else { "beaten" }} our surveyor. Would you like a job?"
   }
 }
+
+expect progress_of(Sketch(blocks.squares), -1)
+  == "You've beaten our surveyor. Would you like a job?"
