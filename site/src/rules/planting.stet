@@ -31,8 +31,6 @@ pub proof fn plots_tile_the_field(cut: Cut, cell: Cell) {
 pub fn Cut.cells_of(self, corner: Cell) -> List<Cell> {
   claim if @is_plot(corner) {
     every cell: Cell { result.has(cell) == @covers(corner, cell) }
-  } by {
-    cases self
   }
 
   claim result.size == @width * @height
@@ -142,8 +140,8 @@ fn squares_of(cut: Cut) -> List<Cell> {
 
 fn plot_in(square: Cell, pattern: Pattern, cut: Cut, wheat: Wheat) -> Cell {
   proved require square_around(cut, square) == square
-  claim cut.is_plot(result) and square_around(cut, result) == square by { cases cut }
-  claim pattern.wheats[place_in_square(cut, result)] == wheat by { cases cut }
+  claim cut.is_plot(result) and square_around(cut, result) == square
+  claim pattern.wheats[place_in_square(cut, result)] == wheat
 
   place = pattern.wheats.find(wheat) else panic("a pattern has every wheat")
   square + place / 2 * cut.height * grid.columns + place % 2 * cut.width

@@ -24,10 +24,11 @@ proof fn fills_every_square(pattern: Pattern, cut: Cut, squares: [Cell], replica
   }
 }
 
+// A square has only one plot of a wheat.
 proof fn same_plot(pattern: Pattern, cut: Cut, a: Cell, b: Cell) {
   require cut.is_plot(a), cut.is_plot(b), square_around(cut, a) == square_around(cut, b)
   require pattern.wheats[place_in_square(cut, a)] == pattern.wheats[place_in_square(cut, b)]
-  claim a == b by { cases cut }
+  claim a == b
 
   prove place_in_square(cut, a) == place_in_square(cut, b)
 }
@@ -44,9 +45,6 @@ proof fn deals_the_whole_deck(deck: [Cell], hands: [List<Cell>]) {
     any hand in hands { hand.has(plot) }
   }
 
-  prove every at, plot in grid.cells { plot == at }
-
-  permutation_distinct(grid.cells, deck, plot => plot)
   prove every i, a in deck {
     every j, b in deck { a != b or i == j }
   }
@@ -55,18 +53,11 @@ proof fn deals_the_whole_deck(deck: [Cell], hands: [List<Cell>]) {
   prove every at, plot in deck { hands[at / wheat_count][at % wheat_count] == plot }
 }
 
+// Blocks don't overlap, so nor do the hands that are dealt from them.
 proof fn blocks_share_no_plot(blocking: Blocking, hands: [List<Cell>]) {
   require hands.size == blocking.blocks.size
   require every at, block in blocking.blocks { is_permutation(hands[at], block.cells) }
   claim has_no_plot_twice(hands)
-
-  prove every at, hand in hands { hand.all_distinct(plot => plot) } by {
-    permutation_distinct(hand, blocking.blocks[at].cells, plot => plot)
-  }
-
-  prove every at, hand in hands {
-    every plot in hand { blocking.blocks[at].cells.has(plot) }
-  }
 }
 
 // If one plot is taken from each block, a block holds just one of them, since blocks don't overlap.
