@@ -74,6 +74,14 @@ pub fn harvest(planting: Planting, field: Field, edge: Edge) -> Harvest {
   Harvest { replicates, is_blocked: planting.is_blocked }
 }
 
+// The verdict's claims all speak of totals, and this says what a total is.
+pub proof fn a_total_is_its_own_plots(planting: Planting, field: Field, edge: Edge, wheat: Wheat) {
+  claim if harvest(planting, field, edge) returns weighed and weighed.total(wheat) returns total {
+    total
+      == planting.plots_of(wheat).sum(plot => plot_yield(wheat, edge, field, planting.cut, plot))
+  }
+}
+
 // However the rest of the field is changed, a plot yields the same.
 pub proof fn other_ground_has_no_say(
   wheat: Wheat,
