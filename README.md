@@ -14,23 +14,40 @@ It's written in Stet and needs no server. Stet's pages are experimental, and thi
 ## The rules that it keeps
 
 **Every complete block contains each variety exactly once, and shuffling stays within blocks.**
-- Proved: a block is four different plots in one piece, and no plot is in two blocks, however they're drawn. A blocked planting deals out each block's own plots, and each wheat has exactly one plot in each block.
-- Only tested: that the shuffles are fair, and that the layouts without blocks sow every plot once.
+- Proved: a block is four different plots in one piece, and no plot is in two blocks, however they're drawn. Each trial of a blocked layout deals out each block's own plots, and each wheat has exactly one plot in each block.
+- Proved: no layout sows a plot twice. Tidy and shuffled layouts sow every plot, and give each wheat as many. A tidy one repeats the pattern that it's given.
+- Only tested: that the shuffles are fair, and that each block and each trial is shuffled by itself.
 
 **Competing layouts are tested on the same soils.**
 - Proved: in a study, every layout gets one trial on each field, and trials with the same number are harvested from the same soil and the same luck.
-- Only tested: that the page gives a chapter's layouts one study, how soil becomes yield, and how trials are marked and counted.
+- Proved: a plot yields its wheat's true yield, plus the average soil and luck of its own ground. No other ground or wheat has a say. A wheat's total is the sum of its own plots.
+- Checked by the compiler: package.stet lets only study.stet grow a field from a seed, and only reader.stet ask it for the 500.
+- Only tested: that the page gives a chapter's layouts one study, and how patches, orchards and streaks become soil.
 
 **The verdict uses only harvested yields, and there's no clear winner when differences are within the estimated noise.**
-- By construction: the verdict is given only the yields, by wheat and by block. Its file imports neither the soil nor the true yields.
-- Proved: a wheat wins exactly when it leads every other by more than the noise. No wheat wins on a tie, or with fewer than two plots.
-- Only tested: the size of the noise, against a textbook analysis of variance. It's the least significant difference at 5%.
+- Proved: the noise, the verdict and its words depend only on the yields, and on whether they grew in blocks. A harvest counts as blocked exactly when it was sown in blocks.
+- Checked by the compiler: package.stet stops the verdict, its words and the layouts from calling the code that knows the soil or the true yields. That doesn't cover reading a constant, such as the name of the best wheat.
+- Proved: the headline says that a wheat wins exactly when it leads every other by more than the noise, and otherwise says "No clear winner". No wheat wins on a tie, or with fewer than two plots. The earlier chapters' headline names the wheat that's on top, or a tie.
+- Proved: the total at which the band of noise starts is the second highest, and a wheat passes that by more than the noise exactly when it wins.
+- Only tested: the size of the noise, which is the least significant difference at 5%. The proofs would hold for any size. It's compared with a textbook analysis of variance, for two to eight plots of each wheat, with Student's t worked out afresh. Among equal wheats that are shuffled, it lets a winner through in under 5% of trials.
+- Only tested: the sentence under the headline, and its figures.
+
+**A trial is scored against the truly best wheat.**
+- Proved: the best wheat has the highest true yield. A trial is marked right exactly when that wheat wins, and wrong exactly when another does. With no winner, it leans right exactly when the best wheat is on top. At face value, it's right exactly when the best wheat is on top.
+- Proved: the order of the dots has every trial once, from the best outcome to the worst.
+- Only tested: the counts and percentages, and which chapters go by face value.
+
+**Drawing a block costs her only the blocks that she draws on.**
+- Proved: a plot that's picked joins the draft if it touches it, and otherwise starts a new one. Picking one that's in the draft drops it and those after it. A drag adds the plots that can join, and passes over the rest. The fourth plot makes a block, which replaces just the blocks that it overlaps, and no other pick changes a block.
+- Only tested: how pointers and keys become picks, Undo, and the count of fallow plots.
 
 **The reader names a winner before the soil is revealed.**
-- Proved: her trial only allows the soil to show after a harvest and a pick, and naming another wheat then changes nothing.
-- Only tested: that the page goes by this.
+- Proved: her trial starts with the soil hidden, and allows it to show exactly when she has harvested and then named a wheat. Arranging, harvesting and naming each change nothing else. She can't rearrange after the harvest, or change her pick.
+- Only tested: that the page goes by this, for the soil and for the rest of the story.
 
-Nothing that's drawn is proved. Page tests read back the plots, fences, chart, verdicts and scores.
+Nothing that's drawn is proved, and nor is what reader.stet and drawing.stet hand to the rules. Page tests read back the plots, fences, chart, verdicts and scores.
+
+The proofs are about calls that return. Some indexes and sums are only checked as the page runs, such as that a field has soil for every cell, and that the table of t is long enough. The claims also take the grid's rows and columns, and the four true yields, as the code defines them.
 
 ## What the brief left open
 
@@ -42,6 +59,6 @@ Nothing that's drawn is proved. Page tests read back the plots, fences, chart, v
 
 ## The code
 
-site/src/rules has no vars or views, and holds every claim. reader.stet and drawing.stet have the state, and site/src/views draws it.
+site/src/rules has no vars or views, and holds every claim. The layouts' lemmas are in its folder proofs. reader.stet and drawing.stet have the state, and site/src/views draws it.
 
 Of Stet's parts, it uses the look, extra/sortable, extra/data_table, extra/undo, icons and tooltips. It leaves two that might have fit. widgets/tabs shows one panel at a time, and rival layouts' scores have to be seen together. extra/sortable/dragging waits for a finger to rest and then carries one thing, while drawing a block has to start at once and gather several.
