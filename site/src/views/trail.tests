@@ -1,4 +1,6 @@
+import random
 import test_tabs { BrowserTab, css, wait }
+import ../rules/story { Chapter }
 import ../steps { caption, go_to, open_story }
 
 with test_tabs
@@ -19,4 +21,36 @@ test "after a last look at the streak's scores, she scrolls on and can draw" {
   expect caption(tab) == "Field 1 of 500 · 32 plots, shuffled"
   scroll(tab, tab.bounding_box(css("#redraw")).y)
   expect caption(tab) == "Field 1 of 500 · Your blocks" and tab.count(css(".pad")) == 1
+}
+
+fn staged(tab: BrowserTab) -> Chapter { Chapter.all[tab.count(css("nav .passed")) - 1] }
+
+test "however she scrolls and clicks, the stage shows a chapter that's in the window" {
+  set_time_limit(180s)
+  (width, height) = each((1280, 800), (820, 1180))
+  tab = open_story()
+  tab.resize(width, height)
+  go_to(tab, :again)
+
+  var rng = random.new(width), clicks = 0
+  for _ in 0..50 {
+    scroll(tab, (rng.float() - 0.35) * F64(height))
+    chapter = staged(tab)
+    box = tab.bounding_box(css("#{chapter.name}"))
+    expect box.y < F64(height) and box.y + box.height > 0.0
+    if chapter == :workshop { break }
+
+    // She clicks on another chapter's score whenever one shows.
+    top = if width < height { tab.bounding_box(css(".stage")).height } else { 0.0 }
+    for other in Chapter.all[1..].filter(other => (Int(other) - Int(chapter)).abs() == 1) {
+      dots = css("#{other.name} .score:last-child .dots")
+      at = tab.bounding_box(dots)
+      if at.y < top or at.y + at.height > F64(height) { continue }
+      tab.click(dots)
+      expect staged(tab) == other
+      clicks += 1
+    }
+  }
+
+  expect clicks > 0
 }
