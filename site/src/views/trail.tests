@@ -43,10 +43,16 @@ test "however she scrolls and clicks, the stage shows a chapter that's in the wi
     // She clicks on another chapter's score whenever one shows.
     top = if width < height { tab.bounding_box(css(".stage")).height } else { 0.0 }
     for other in Chapter.all[1..].filter(other => (Int(other) - Int(chapter)).abs() == 1) {
-      dots = css("#{other.name} .score:last-child .dots")
-      at = tab.bounding_box(dots)
+      nearer = if Int(other) < Int(chapter) {
+        "last-child button.right"
+      } else {
+        "first-child .title"
+      }
+
+      control = css("#{other.name} .score:{nearer}")
+      at = tab.bounding_box(control)
       if at.y < top or at.y + at.height > F64(height) { continue }
-      tab.click(dots)
+      tab.click(control)
       expect staged(tab) == other
       clicks += 1
     }
