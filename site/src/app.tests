@@ -120,6 +120,18 @@ test "on a phone, each chapter starts below the field, and nothing spills sidewa
   expect tab.is_visible(css(".chart"))
 }
 
+test "on a short phone, the answer to her pick isn't hidden behind the field" {
+  set_time_limit(120s)
+  tab = open_tab("/")
+  tab.resize(375, 667)
+  tab.click("Plant your field")
+  wait(500ms)
+  harvest_and_name(tab, "Bluejay")
+  wait(500ms)
+  stage = tab.bounding_box(css(".stage"))
+  expect stage.y + stage.height <= tab.bounding_box(css("#plant h2")).y
+}
+
 test "the story stands up to random use" {
   set_time_limit(120s)
   open_story().run_random_steps(40)
