@@ -1,4 +1,4 @@
-import test_tabs { css, open_tab, role, wait }
+import test_tabs { BrowserTab, css, open_tab, role, wait }
 import ./rules/story { Chapter }
 import ./steps { go_to, harvest_and_name, open_story, sown }
 
@@ -130,6 +130,28 @@ test "on a short phone, the answer to her pick isn't hidden behind the field" {
   wait(500ms)
   stage = tab.bounding_box(css(".stage"))
   expect stage.y + stage.height <= tab.bounding_box(css("#plant h2")).y
+}
+
+fn can_read_heading(tab: BrowserTab, window_height: Int) -> Bool {
+  wait(100ms)
+  (heading, stage) = (tab.bounding_box(css("#plant h2")), tab.bounding_box(css(".stage")))
+  is_clear = heading.x + heading.width <= stage.x or heading.y >= stage.y + stage.height
+  is_clear and 0.0 <= heading.y <= F64(window_height) - heading.height
+}
+
+test "on any screen, each step of her own trial opens with its heading in sight" {
+  set_time_limit(180s)
+  (width, height) = each((320, 400), (390, 664), (667, 320), (768, 1024), (1280, 600))
+  tab = open_tab("/")
+  tab.set_reduced_motion(true)
+  tab.resize(width, height)
+  tab.click("Plant your field")
+  expect can_read_heading(tab, height)
+  tab.click("Harvest the field")
+  wait(2s)
+  expect can_read_heading(tab, height)
+  tab.click("Name Damson")
+  expect can_read_heading(tab, height)
 }
 
 test "the story stands up to random use" {
