@@ -6,10 +6,20 @@ import ./badge { WheatName }
 import ./reveal { Reveal }
 
 pub view FirstTrial() {
+  live is_weighed = reader.own.is_harvested and not reader.harvest.running
+
+  // Each step's words replace the last's, so their start may be off the top or behind the stage.
+  task show_the_start {
+    run while @is_weighed
+    restart on reader.own.pick
+
+    Window.scroll_to("trials")
+  }
+
   <div class="stack" tabindex="-1" aria-live="polite">
     if reader.own.pick is some(pick) {
       <Reveal pick={pick}/>
-    } else if reader.own.is_harvested and not reader.harvest.running {
+    } else if @is_weighed {
       <Naming/>
     } else {
       <Arranging/>
