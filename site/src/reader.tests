@@ -1,7 +1,9 @@
-import test_tabs { becomes_true, css }
+import test_tabs { becomes_true, css, open_tab }
 import ./rules/soil { Field }
 import ./rules/story
-import ./steps { caption, corners, counts, go_to, open_story, shows_block, sown, yields }
+import ./steps {
+  caption, corners, counts, go_to, harvest_and_name, open_story, shows_block, sown, yields,
+}
 
 with test_tabs
 
@@ -99,6 +101,15 @@ test "on the orchard, shuffling all but does away with wrong winners" {
   expect tidy == counts(tab, "#orchard") and tidy.sum() == 500 and shuffled.sum() == 500
   expect tidy[3] > 250 and shuffled[3] < 5
   expect tab.texts(css("#orchard .rate")) == ["{(tidy[3] + 2) / 5}% clear and wrong"]
+}
+
+test "the orchard opens on a mistake when she has put Cricket in the northwest" {
+  set_time_limit(120s)
+  tab = open_tab("/")
+  tab.drag(css(".quarter.wheat-cricket"), css(".quarter.wheat-amber"))
+  harvest_and_name(tab, "Amber")
+  go_to(tab, :orchard)
+  expect sown(tab)[0] == "CACACACA" and tab.is_visible("Fooled")
 }
 
 test "shuffling again moves the wheats, and leaves the soil and the tidy score alone" {
