@@ -112,6 +112,23 @@ test "the orchard opens on a mistake when she has put Cricket in the northwest" 
   expect sown(tab)[0] == "CACACACA" and tab.is_visible("Fooled")
 }
 
+test "wherever she puts the best wheat, the orchard fools her pattern and shuffling mends that" {
+  set_time_limit(180s)
+  moves = each("left left", "left", "", "right")
+  tab = open_tab("/")
+  tab.press_in("Move Cricket", "space")
+  for key in "{moves} space".words() { tab.press(key) }
+
+  harvest_and_name(tab, "Amber")
+  go_to(tab, :orchard)
+  expect tab.is_visible("Fooled")
+  fooled = yields(tab)
+  go_to(tab, :shuffle)
+  expect not tab.is_visible("Fooled")
+  tab.click(css("#shuffle .layout-tidy .title"))
+  expect yields(tab) == fooled
+}
+
 test "shuffling again moves the wheats, and leaves the soil and the tidy score alone" {
   set_time_limit(120s)
   tab = open_story()
