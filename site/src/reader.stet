@@ -70,9 +70,15 @@ pub fn show(to: Chapter, wanted: Layout, number: Int) {
   (@chapter, @layout, @field_number) = (to, wanted, number)
 }
 
+// No one orchard fools every pattern, since she may have put the best wheat on its rich spots.
+fn opening_field(land: Land) -> Int {
+  if land != :orchard { return 0 }
+  @orchard.outcomes(design_of(:tidy)).find(:wrong) else panic("most orchards fool any pattern")
+}
+
 // Within a chapter the field stays the same, so that two layouts can be seen on one soil.
 pub fn show_layout(to: Chapter, wanted: Layout) {
-  show(to, wanted, if to == @chapter { @field_number } else { 0 })
+  show(to, wanted, if to == @chapter { @field_number } else { opening_field(to.land) })
 }
 
 pub fn turn_to(to: Chapter) {
