@@ -61,3 +61,16 @@ test "a winner's bar is clear of the band" {
   expect tab.texts(css(".verdict b")) == ["Cricket wins"]
   expect reading(tab, ".wheat-cricket .mean") > reading(tab, ".chart .noise", along: 1.0)
 }
+
+test "a band of noise that's wider than the plots' spread is drawn to its end" {
+  set_time_limit(120s)
+  tab = open_story()
+  go_to(tab, :redraw)
+  tab.click("Clear")
+  for cell in [0, 8, 16, 24, 4, 12, 20, 28] { tab.click(css("#cell-{cell}")) }
+
+  tab.click("Next field")
+  expect tab.texts(css(".average")) == ["58.8", "49.9", "57.9", "56.7"]
+  expect tab.has_text(css(".verdict"), "within the noise of 26.8.")
+  expect reading(tab, ".chart .noise", along: 1.0).is_near(57.9 + 26.8, 0.15)
+}
