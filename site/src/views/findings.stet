@@ -65,3 +65,18 @@ view Lane(harvest: Harvest, wheat: Wheat, axis: Axis) {
     }
   </div>
 }
+
+test "the axis has room for every plot, and for the whole band of noise" (
+  yields: [u8; 32],
+  is_blocked: Bool,
+) {
+  replicates =
+    List.filled_by(each(2..=8), row => yields[row * 4..row * 4 + 4].map(amount => Int(amount) * 4))
+  harvest = Harvest { replicates, is_blocked }
+  noise = harvest.noise() else panic("there are two plots each")
+  plots = replicates.flat_map(row => row.map(amount => F64(amount) / 10.0))
+  axis = Axis(harvest)
+  for bushels in plots + [harvest.in_bushels(harvest.second_total() + noise)] {
+    expect 0.0 <= axis.percent(bushels) <= 100.0
+  }
+}
