@@ -8,12 +8,17 @@ import ./badge { WheatName }
 // The ends of the chart, in bushels per acre.
 data Axis { low: Int, high: Int }
 
-// The axis stays put from one trial to the next, unless a plot would fall off it.
+// The axis stays put from one trial to the next, unless a plot or the noise would fall off it.
 fn Axis.new(harvest: Harvest) -> Axis {
   var axis = Axis { low: 40, high: 80 }
   for amount in harvest.replicates.flat_map(yields => yields) {
     axis.low = min(axis.low, amount.floor_div(100) * 10)
     axis.high = max(axis.high, amount.ceil_div(100) * 10)
+  }
+
+  if harvest.noise() is some(noise) {
+    axis.high =
+      max(axis.high, (harvest.second_total() + noise).ceil_div(harvest.repeats() * 100) * 10)
   }
 
   axis
@@ -40,9 +45,7 @@ pub view YieldChart(harvest: Harvest, has_verdict: Bool) {
       if has_verdict and harvest.noise() is some(noise) {
         from = @axis.percent(harvest.in_bushels(harvest.second_total()))
         to = @axis.percent(harvest.in_bushels(harvest.second_total() + noise))
-        <span class="noise" style.left="{from}%" style.width="{min(to, 100.0) - from}%">
-          "noise"
-        </span>
+        <span class="noise" style.left="{from}%" style.width="{to - from}%">"noise"</span>
       }
     </div>
     <div class="heading">"Average"</div>
