@@ -16,6 +16,11 @@ test "a close call is given to two places" {
     == "Amber wins. Amber leads by 1.90 bushels, beyond the noise of 1.87."
 }
 
+test "a slim lead is given to two places" {
+  expect said_of([[601, 600, 500, 400], [610, 610, 510, 410], [620, 620, 520, 420]])
+    == "No clear winner. Amber leads by 0.03 bushels, within the noise of 1.83."
+}
+
 test "a report explains a tie, and a trial that's too small" {
   expect said_of([[7, 7, 1, 1], [7, 7, 1, 1]])
     == "No clear winner. The top wheats yielded the same."
