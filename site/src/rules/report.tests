@@ -68,3 +68,14 @@ test "the figures bear out the headline, however close the call" (
       and gap <= margin
   }
 }
+
+test "a wheat that's said to lead is given a lead above zero, and near the true one" {
+  (repeats, lead) = (each(2..=8), each(1..=12))
+  var replicates: List<List<Int>> = List.filled_by(repeats, row => List.filled(4, 600 + row * 10))
+  replicates[0][each(0..4)] += lead
+  harvest = Harvest { replicates, is_blocked: each(false, true) }
+  for said in [of(harvest), at_face_value(harvest)] {
+    gap = said.reason.cut_text("leads by ").1?.cut(' ').0.to_float() else panic("it has a lead")
+    expect gap > 0.0 and gap.is_near(F64(lead) / F64(repeats * 10), 0.0501)
+  }
+}
