@@ -41,9 +41,10 @@ pub fn at_face_value(harvest: Harvest) -> Report {
   claim (result.headline == "A tie") == every wheat: Wheat { not harvest.is_on_top(wheat) }
 
   leader = harvest.leader() else return Report { headline: "A tie", reason: tie }
+  lead = lead_of(harvest, leader)
   Report {
     headline: "{leader.title} is on top",
-    reason: "It leads by {per_plot(harvest, lead_of(harvest, leader), 1)} bushels.",
+    reason: "It leads by {per_plot(harvest, lead, places_to_tell(harvest, lead, [0]))} bushels.",
   }
 }
 
@@ -53,9 +54,7 @@ fn reason_for(harvest: Harvest) -> Text {
   noise = harvest.noise() else return "It takes two plots of each wheat to measure the noise."
   leader = harvest.leader() else return tie
   lead = lead_of(harvest, leader)
-
-  // A close call gets another decimal place, so that the figures bear the verdict out.
-  places = if per_plot(harvest, lead, 1) == per_plot(harvest, noise, 1) { 2 } else { 1 }
+  places = places_to_tell(harvest, lead, [0, noise])
   relation = if harvest.winner() is none { "within" } else { "beyond" }
   (gap, margin) = (per_plot(harvest, lead, places), per_plot(harvest, noise, places))
   "{leader.title} leads by {gap} bushels, {relation} the noise of {margin}."
@@ -63,6 +62,12 @@ fn reason_for(harvest: Harvest) -> Text {
 
 fn lead_of(harvest: Harvest, leader: Wheat) -> Int {
   harvest.total(leader) - harvest.second_total()
+}
+
+// A close call gets another decimal place, so that the figures bear the words out.
+fn places_to_tell(harvest: Harvest, lead: Int, apart_from: [Int]) -> Int {
+  written = per_plot(harvest, lead, 1)
+  if apart_from.any(other => per_plot(harvest, other, 1) == written) { 2 } else { 1 }
 }
 
 fn per_plot(harvest: Harvest, total: Int, places: Int) -> Text {
