@@ -122,6 +122,13 @@ test "Undo takes a half-drawn block first, and a button pressed twice is one ste
   expect tab.is_disabled("Undo")
 }
 
+test "tracing a block that's already there leaves nothing to undo" {
+  set_time_limit(120s)
+  tab = open_pad()
+  drag_over(tab, [0, 1, 9, 8])
+  expect shows_block(tab, [0, 1, 8, 9]) and tab.is_disabled("Undo")
+}
+
 test "an empty field, or one with a single block, has no clear winner" {
   set_time_limit(120s)
   tab = open_pad()
