@@ -1,3 +1,4 @@
+import random
 import test_tabs { BrowserTab, css }
 import ./steps { counts, go_to, open_story, shows_block, sown }
 
@@ -127,6 +128,42 @@ test "tracing a block that's already there leaves nothing to undo" {
   tab = open_pad()
   drag_over(tab, [0, 1, 9, 8])
   expect shows_block(tab, [0, 1, 8, 9]) and tab.is_disabled("Undo")
+}
+
+fn fences(tab: BrowserTab) -> List<Text> {
+  List
+    .filled_by(tab.count(css(".rail")), at => {
+      tab.attribute(css(".fences g:nth-child({at + 1}) .rail"), "d") else panic("it has no path")
+    })
+    .sorted()
+}
+
+test "each Undo brings back the last fences that looked different" {
+  set_time_limit(180s)
+  tab = open_pad()
+  starts = [("Squares", blocks.squares), ("Rows", blocks.east_west)]
+  var rng = random.new(1), seen: List<List<Text>> = [fences(tab)]
+  for _ in 0..16 {
+    (button, start) = starts[rng.below(2)]
+    if rng.below(3) == 0 {
+      tab.click(button)
+    } else {
+      for cell in reverse start.blocks[rng.below(8)].cells {
+        tab.press_in(css("#cell-{cell}"), "space")
+      }
+    }
+
+    if seen.last() != fences(tab) { seen.push(fences(tab)) }
+  }
+
+  // Some of the steps changed the fences, and some didn't.
+  expect 4 < seen.size < 16
+  for earlier in reverse seen[..seen.size - 1] {
+    tab.click("Undo")
+    expect fences(tab) == earlier
+  }
+
+  expect tab.is_disabled("Undo")
 }
 
 test "an empty field, or one with a single block, has no clear winner" {
