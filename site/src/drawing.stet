@@ -10,11 +10,11 @@ var history = undo.History<Blocking>.new()
 pub live blocking = @current.blocking
 pub live can_undo = @history.can_undo() or not @current.draft.is_empty()
 
-// Only a change to the blocks is a step to undo.
+// Only a change to the fences is a step to undo.
 fn change(make: fn(edit Sketch)) {
   var next = @current
   make(edit next)
-  if next.blocking != @current.blocking { @history.record(@current.blocking) }
+  if next.blocking.outline() != @current.blocking.outline() { @history.record(@current.blocking) }
   @current = next
 }
 

@@ -66,6 +66,9 @@ pub fn Blocking.block_at(self, cell: Cell) -> Int? {
   @blocks.find_where(block => block.cells.has(cell))
 }
 
+// Which plots are fenced together, whatever order they were drawn in.
+pub fn Blocking.outline(self) -> List<List<Cell>> { @blocks.map(block => block.cells.sorted()).sorted() }
+
 fn marked_out(groups: List<List<Cell>>) -> Blocking {
   var blocking = Blocking()
   for cells in groups {
