@@ -12,4 +12,6 @@ input { width: 100%; min-width: 0 }
 
 @media (orientation: landscape) and (min-height: 591px) {
   .dials { position: sticky; z-index: 1; top: 0 }
+  /* Whatever gets the focus has to clear them. */
+  .dials + :global(.scoreboard button) { scroll-margin-top: 10rem }
 }
