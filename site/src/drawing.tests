@@ -1,6 +1,6 @@
 import random
 import test_tabs { BrowserTab, css }
-import ./steps { counts, go_to, open_story, shows_block, sown }
+import ./steps { counts, go_to, harvest_and_name, open_story, shows_block, sown }
 
 with test_tabs
 
@@ -195,4 +195,19 @@ test "columns do worse than rows, and drawing along the streak matches the surve
 
   expect counts(tab, "#redraw .layout-drawn") == surveyor
   expect progress(tab) == "You've matched our surveyor. Would you like a job?"
+}
+
+fn reload_pad(tab: BrowserTab) {
+  tab.reload()
+  harvest_and_name(tab, "Amber")
+  go_to(tab, :redraw)
+}
+
+test "her blocks are still there after a reload" {
+  set_time_limit(120s)
+  tab = open_pad()
+  drag_over(tab, [8, 9, 10, 18])
+  score = counts(tab, "#redraw .layout-drawn")
+  reload_pad(tab)
+  expect shows_block(tab, [8, 9, 10, 18]) and counts(tab, "#redraw .layout-drawn") == score
 }
