@@ -211,3 +211,17 @@ test "her blocks are still there after a reload" {
   reload_pad(tab)
   expect shows_block(tab, [8, 9, 10, 18]) and counts(tab, "#redraw .layout-drawn") == score
 }
+
+test "however she last changed her blocks, the next visit has them" {
+  set_time_limit(180s)
+  tab = open_pad()
+  tab.click("Columns")
+  match each("Rows", "Clear", "Undo", "taps") {
+    "taps" => for cell in [0, 1, 2, 9] { drag_over(tab, [cell]) }
+    button => tab.click(button)
+  }
+
+  left = fences(tab)
+  tab.close()
+  expect fences(open_pad()) == left
+}
