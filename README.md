@@ -55,7 +55,8 @@ The proofs are about calls that return. Some indexes and sums are only checked a
 - A new block replaces every block that it overlaps. Undo brings them back.
 - The first field was chosen to make each chapter's point, and the story admits that it's an awkward one. The other 499 weren't chosen. The orchard's two chapters open on the first field that fools her pattern.
 - Until the chapter on noise, a trial is scored only by which wheat is on top. A tie counts as the best wheat not being on top.
-- The fields and the best wheat are the same on every visit. Nothing is saved, so a reload starts over.
+- The fields and the best wheat are the same on every visit, and a reload starts the story over.
+- Her blocks are saved in the browser, and shared by its tabs. Undo goes back no further than a reload, or another tab's change.
 
 ## The code
 

@@ -1,5 +1,5 @@
 import random
-import test_tabs { BrowserTab, css }
+import test_tabs { BrowserTab, becomes_true, css }
 import ./steps { counts, go_to, harvest_and_name, open_story, shows_block, sown }
 
 with test_tabs
@@ -224,4 +224,37 @@ test "however she last changed her blocks, the next visit has them" {
   left = fences(tab)
   tab.close()
   expect fences(open_pad()) == left
+}
+
+test "two tabs draw on the same blocks, and neither can undo the other's" {
+  set_time_limit(180s)
+  (one, other) = (open_pad(), open_pad())
+  drag_over(one, [0, 3])
+  expect becomes_true(2s, () => fences(other) == fences(one))
+  drag_over(other, [28, 31])
+  expect becomes_true(2s, () => fences(other) == fences(one))
+  expect shows_block(one, [0, 1, 2, 3]) and shows_block(one, [28, 29, 30, 31])
+  expect one.is_disabled("Undo") and not other.is_disabled("Undo")
+}
+
+test "saved text that isn't proper blocks gives way to the squares" {
+  set_time_limit(180s)
+  tab = open_pad()
+  squares = fences(tab)
+  tab.click("Clear")
+  expect tab.stored(:local, "blocks") == "[]"
+  tab.store(:local, "blocks", each("[[0,1,2", "[[29,30,31,32]]", "[[0,1,2,31]]"))
+  reload_pad(tab)
+  expect fences(tab) == squares
+}
+
+test "she can draw and undo when nothing can be saved" {
+  set_time_limit(120s)
+  tab = open_pad()
+  tab.set_storage_full(true)
+  drag_over(tab, [0, 3])
+  drag_over(tab, [0, 24])
+  expect shows_block(tab, [0, 8, 16, 24])
+  tab.click("Undo")
+  expect shows_block(tab, [0, 1, 2, 3])
 }

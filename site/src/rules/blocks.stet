@@ -69,13 +69,15 @@ pub fn Blocking.block_at(self, cell: Cell) -> Int? {
 // Which plots are fenced together, whatever order they were drawn in.
 pub fn Blocking.outline(self) -> List<List<Cell>> { @blocks.map(block => block.cells.sorted()).sorted() }
 
-fn marked_out(groups: List<List<Cell>>) -> Blocking {
+pub fn Blocking.of(groups: [List<Cell>]) -> Blocking? {
   var blocking = Blocking()
-  for cells in groups {
-    blocking.add(Block.of(cells) else panic("a ready-made block is broken"))
-  }
+  for cells in groups { blocking.add(try Block.of(cells)) }
 
   blocking
+}
+
+fn marked_out(groups: List<List<Cell>>) -> Blocking {
+  Blocking.of(groups) else panic("a ready-made block is broken")
 }
 
 // Repeats one shape, which is given as it would lie in the northwest corner.
