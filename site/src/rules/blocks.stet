@@ -67,7 +67,9 @@ pub fn Blocking.block_at(self, cell: Cell) -> Int? {
 }
 
 // Which plots are fenced together, whatever order they were drawn in.
-pub fn Blocking.outline(self) -> List<List<Cell>> { @blocks.map(block => block.cells.sorted()).sorted() }
+pub fn Blocking.outline(self) -> List<List<Cell>> {
+  @blocks.map(block => block.cells.sorted()).sorted()
+}
 
 pub fn Blocking.of(groups: [List<Cell>]) -> Blocking? {
   var blocking = Blocking()
