@@ -26,7 +26,7 @@ It's written in Stet and needs no server. Stet's pages are experimental, and thi
 
 **The verdict uses only harvested yields, and there's no clear winner when differences are within the estimated noise.**
 - Proved: the noise, the verdict and its words depend only on the yields, and on whether they grew in blocks. A harvest counts as blocked exactly when it was sown in blocks.
-- Checked by the compiler: package.stet stops the verdict, its words and the layouts from calling the code that knows the soil or the true yields. That doesn't cover reading a constant, such as the name of the best wheat.
+- Checked by the compiler: package.stet stops the verdict, its words and the layouts from calling the code that knows the soil, the true yields or which wheat is best. It can't limit who reads a constant, so none of those is one. The view that draws the verdict could still reach them through reader.stet.
 - Proved: the headline says that a wheat wins exactly when it leads every other by more than the noise, and otherwise says "No clear winner". No wheat wins on a tie, or with fewer than two plots. The earlier chapters' headline names the wheat that's on top, or a tie.
 - Proved: the total at which the band of noise starts is the second highest, and a wheat passes that by more than the noise exactly when it wins.
 - Only tested: the size of the noise, which is the least significant difference at 5%. The proofs would hold for any size. It's compared with a textbook analysis of variance, for two to eight plots of each wheat, with Student's t worked out afresh. Among equal wheats that are shuffled, it lets a winner through in under 5% of trials.

@@ -6,9 +6,9 @@ limits site
 
   // The verdict, its wording and the layouts are on none of these lines, so they can't call
   // anything that knows the soil or the true yields.
-  only site/src/rules/study, site/src/views/ may use site/src/rules/soil.stet
-  only site/src/rules/study, site/src/rules/tally, site/src/views/ may use site/src/rules/crop.stet
-  only site/src/rules/tally, site/src/reader, site/src/views/ may use site/src/rules/study.stet
+  only site/src/rules/study, site/src/views/soil_map may use site/src/rules/soil.stet
+  only site/src/rules/study, site/src/rules/tally, site/src/views/chapters, site/src/views/reveal, site/src/views/workshop may use site/src/rules/crop.stet
+  only site/src/rules/tally, site/src/reader, site/src/views/redraw, site/src/views/scoreboard, site/src/views/stage may use site/src/rules/study.stet
   only site/src/app, site/src/views/ may use site/src/reader.stet
 
   // Fields are made in one place, so no scoreboard can survey some of its own.

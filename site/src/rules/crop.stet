@@ -5,7 +5,8 @@ import ./soil { Field }
 import ./verdict { Harvest }
 import ./wheat { Wheat, wheat_count }
 
-pub const best = Wheat.cricket
+// This isn't a constant, since package.stet can only limit who calls a function.
+pub fn best() -> Wheat { :cricket }
 
 // How far the best wheat is ahead of the next, in bushels per acre.
 pub type Edge = Int where 1 <= it <= 10
@@ -21,7 +22,7 @@ pub fn true_yield(wheat: Wheat, edge: Edge) -> Int {
 }
 
 pub proof fn best_is_truly_best(wheat: Wheat, edge: Edge) {
-  claim wheat == best or true_yield(wheat, edge) < true_yield(best, edge)
+  claim wheat == best() or true_yield(wheat, edge) < true_yield(best(), edge)
 }
 
 // One plot's yield, in the parts that nobody at a real harvest can tell apart.

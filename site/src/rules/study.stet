@@ -28,16 +28,16 @@ pub type Outcome = right | leans_right | leans_wrong | wrong
 pub fn outcome_of(harvest: Harvest) -> Outcome {
   spec has_winner = any wheat: Wheat { harvest.is_clear_winner(wheat) }
   claim (result is :right | :wrong) == has_winner
-  claim (result is :right | :leans_right) == harvest.is_on_top(crop.best)
+  claim (result is :right | :leans_right) == harvest.is_on_top(crop.best())
 
   // No layout gets credit for a winner that isn't the best wheat, or blame for one that is.
   claim every wheat: Wheat {
-    if harvest.is_clear_winner(wheat) { (result == :right) == (wheat == crop.best) }
+    if harvest.is_clear_winner(wheat) { (result == :right) == (wheat == crop.best()) }
   }
 
   match harvest.winner() {
-    some(winner) => if winner == crop.best { :right } else { :wrong }
-    none => if harvest.leader() == crop.best { :leans_right } else { :leans_wrong }
+    some(winner) => if winner == crop.best() { :right } else { :wrong }
+    none => if harvest.leader() == crop.best() { :leans_right } else { :leans_wrong }
   }
 }
 

@@ -61,7 +61,7 @@ test "with fewer than two blocks, no trial names a winner" {
 test "each block of each trial is shuffled by itself" {
   study = study_of(patchy)
   places = List.filled_by(field_count, number => {
-    plots = study.trial(:blocked(blocks.east_west), number).planting.plots_of(crop.best)
+    plots = study.trial(:blocked(blocks.east_west), number).planting.plots_of(crop.best())
     plots.map(plot => plot % 4)
   })
 

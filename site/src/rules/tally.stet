@@ -27,7 +27,7 @@ pub table at_face_value(outcome: Outcome) -> Outcome {
 pub proof fn face_value_goes_by_the_top(harvest: Harvest) {
   claim if outcome_of(harvest) returns outcome {
     at_face_value(outcome)
-      == (if harvest.is_on_top(crop.best) { Outcome.right } else { Outcome.wrong })
+      == (if harvest.is_on_top(crop.best()) { Outcome.right } else { Outcome.wrong })
   }
 }
 

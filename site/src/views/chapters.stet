@@ -36,7 +36,7 @@ view Again() {
       "fields, each with its own hidden patches."
     </p>
     <p>
-      "Every dot is one trial. In the red ones {crop.best.title} didn't come out on top, though it "
+      "Every dot is one trial. In the red ones {crop.best().title} didn't come out on top, though it "
       "was the best wheat every time. Pick any dot to see its field."
     </p>
   </Section>

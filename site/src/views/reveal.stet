@@ -37,9 +37,9 @@ pub view Reveal(pick: Wheat) {
 
   favored = @accounts.max_by(account => account.soil) else return
 
-  <h2>{headline(pick == crop.best, pick == favored.wheat)}</h2>
+  <h2>{headline(pick == crop.best(), pick == favored.wheat)}</h2>
   <p class="reckoning">
-    "You named {pick.title}. The best wheat is " <b>{crop.best.title}</b>
+    "You named {pick.title}. The best wheat is " <b>{crop.best().title}</b>
     ", by {story.usual_edge} bushels an acre. But look under the stubble: "
     "{favored.wheat.title} had the richest ground, which was worth {bushels(favored.soil)} "
     "bushels to whatever you put there."

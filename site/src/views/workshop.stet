@@ -27,7 +27,7 @@ pub view Workshop() {
       on.set={reader.set_ground(Ground { ..ground, streak: value })}
     />
     <Dial
-      label="{crop.best.title}'s edge"
+      label="{crop.best().title}'s edge"
       amount={reader.own_edge}
       least={1}
       most={10}
