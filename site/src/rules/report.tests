@@ -39,18 +39,18 @@ test "the figures bear out the headline, however close the call" (
   yields: [u8; 32],
   is_blocked: Bool,
 ) {
-  (repeats, past_noise) = (each(2..=8), each(-1..=1))
+  (repeats, past_noise, leader) = (each(2..=8), each(-1..=1), Wheat.all[each(0..4)])
   var replicates =
     List.filled_by(repeats, row => yields[row * 4..row * 4 + 4].map(amount => Int(amount)))
   start = Harvest { replicates, is_blocked }
   noise = start.noise() else panic("there are two plots each")
 
-  // Adding the same to each of Amber's plots brings its lead up to the noise, which stays as it
+  // Adding the same to each of a wheat's plots brings its lead up to the noise, which stays as it
   // was.
-  rival = max(start.total(:bluejay), max(start.total(:cricket), start.total(:damson)))
-  bonus = (rival + noise - start.total(:amber)).floor_div(repeats) + past_noise
-  for edit row in replicates { row[0] += bonus }
-  lead = start.total(:amber) + bonus * repeats - rival
+  rival = Wheat.all.filter(wheat => wheat != leader).map(wheat => start.total(wheat)).sorted()[2]
+  bonus = (rival + noise - start.total(leader)).floor_div(repeats) + past_noise
+  for edit row in replicates { row[Int(leader)] += bonus }
+  lead = start.total(leader) + bonus * repeats - rival
   if lead <= 0 { return }
 
   report = of(Harvest { replicates, is_blocked })
@@ -61,7 +61,9 @@ test "the figures bear out the headline, however close the call" (
   expect gap.is_near(F64(lead) / F64(repeats * 10), 0.0501)
   expect margin.is_near(F64(noise) / F64(repeats * 10), 0.0501)
   if past_noise > 0 {
-    expect report.headline == "Amber wins" and report.reason.contains("beyond") and gap > margin
+    expect report.headline == "{leader.title} wins"
+      and report.reason.contains("beyond")
+      and gap > margin
   } else {
     expect report.headline == "No clear winner"
       and report.reason.contains("within")
