@@ -29,7 +29,7 @@ It's written in Stet and needs no server. Stet's pages are experimental, and thi
 - Checked by the compiler: package.stet stops the verdict, its words and the layouts from calling the code that knows the soil, the true yields or which wheat is best. It can't limit who reads a constant, so none of those is one. The view that draws the verdict could still reach them through reader.stet.
 - Proved: the headline says that a wheat wins exactly when it leads every other by more than the noise, and otherwise says "No clear winner". No wheat wins on a tie, or with fewer than two plots. The earlier chapters' headline names the wheat that's on top, or a tie.
 - Proved: the total at which the band of noise starts is the second highest, and a wheat passes that by more than the noise exactly when it wins.
-- Only tested: the size of the noise, which is the least significant difference at 5%. The proofs would hold for any size. It's compared with a textbook analysis of variance, for two to eight plots of each wheat, with Student's t worked out afresh. Among equal wheats that are shuffled, it lets a winner through in under 5% of trials.
+- Only tested: the size of the noise, which is the least significant difference at 5%. The proofs would hold for any size. It's compared with a textbook analysis of variance, for two to eight plots of each wheat, with Student's t worked out afresh. Among equal wheats that are shuffled over a full field, it lets a winner through in under 5% of trials. With only a few blocks it can do much worse, as the first question below says.
 - Only tested: the sentence under the headline, and its figures.
 
 **A trial is scored against the truly best wheat.**
@@ -57,6 +57,10 @@ The proofs are about calls that return. Some indexes and sums are only checked a
 - Until the chapter on noise, a trial is scored only by which wheat is on top. A tie counts as the best wheat not being on top.
 - The fields and the best wheat are the same on every visit, and a reload starts the story over.
 - Her blocks are saved in the browser, and shared by its tabs. Undo goes back no further than a reload, or another tab's change.
+
+## Questions for the owner
+
+- Should a trial of very few blocks be allowed a winner? Two are enough now. On the strongest orchard with no patches, and Cricket's edge at 1, two squares name a wrong winner in 15% of trials, three in 4% and eight in 2%. The alternative is to say "No clear winner" below three or four blocks.
 
 ## The code
 

@@ -1,4 +1,4 @@
-import ./blocks
+import ./blocks { Blocking }
 import ./planting { Pattern }
 import ./soil { Field }
 import ./study { Design, Outcome, Study }
@@ -28,4 +28,21 @@ test "however she arranges the wheats, the richest quarter wins and the orchard 
 
   farm = Study { fields: study.survey(orchard, seed), edge: usual_edge, draw: first_draw }
   expect farm.outcomes(:tidy(pattern, :cells)).count(outcome => outcome == :wrong) > 250
+}
+
+fn wrong_winners(ground: Ground, blocking: Blocking) -> Int {
+  farm = Study { fields: study.survey(ground, seed), edge: 1, draw: first_draw }
+  farm.outcomes(:blocked(blocking)).count(outcome => outcome == :wrong)
+}
+
+test "at the ends of her dials, a field full of blocks very seldom names the wrong wheat" {
+  ground = Ground { patches: each(0, 15), orchard: each(0, 15), streak: each(0, 15) }
+  blocking = each(blocks.squares, blocks.north_south, blocks.east_west, blocks.surveyed)
+  expect wrong_winners(ground, blocking) <= 15
+}
+
+// One wheat gets both rich spots a quarter of the time, and its two plots then agree.
+test "an orchard can fool just two blocks, so the story promises nothing of so few" {
+  two = Blocking.of([[0, 1, 8, 9], [2, 3, 10, 11]]) else panic("they're squares")
+  expect wrong_winners(Ground { patches: 0, orchard: 15 }, two) == 76
 }

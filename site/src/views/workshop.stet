@@ -7,8 +7,8 @@ pub view Workshop() {
   ground = reader.own_ground
 
   <p>
-    "Try to fool each layout. A pattern can do well until the ground happens to match it. Shuffled "
-    "blocks may fail to find the winner, but they very seldom name the wrong one."
+    "Try to fool each layout. A pattern can do well until the ground happens to match it. A field "
+    "full of shuffled blocks may fail to find the winner, but it very seldom names the wrong one."
   </p>
   <div class="dials">
     <Dial
