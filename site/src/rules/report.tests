@@ -39,6 +39,7 @@ test "the figures bear out the headline, however close the call" (
   yields: [u8; 32],
   is_blocked: Bool,
 ) {
+  set_time_limit(120s)
   (repeats, past_noise, leader) = (each(2..=8), each(-1..=1), Wheat.all[each(0..4)])
   var replicates =
     List.filled_by(repeats, row => yields[row * 4..row * 4 + 4].map(amount => Int(amount)))
