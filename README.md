@@ -11,14 +11,6 @@ It's written in Stet and needs no server. Stet's pages are experimental, and thi
     stet prove          # proves the claims
     stet release        # writes the site to site/dist
 
-## Questions for the owner
-
-- Should a trial of very few blocks be allowed a winner? Two are enough now. On the strongest orchard with no patches, and Cricket's edge at 1, two squares name a wrong winner in 15% of trials, three in 4% and eight in 2%. The alternative is to say "No clear winner" below three or four blocks.
-- Should a reload keep her arrangement, her pick and her dials too? Only her blocks are kept, since a reload is the one way to replay the first trial. Keeping the rest would take a "Start over" button.
-- Should there be a Redo? A block that she undoes has to be drawn again.
-- Should the keyboard have a short way between the field and the drawing tools? The plots are four Tabs from the chapter's mark above the field, but Undo is about 50 away, and tabbing there turns the story's chapters. The page doesn't mention the keys.
-- Should a lead be the difference of the averages as they're printed? Each is rounded by itself now, so 58.1 and 57.9 can go with a lead of 0.1.
-
 ## The rules that it keeps
 
 **Every complete block contains each variety exactly once, and shuffling stays within blocks.**
@@ -33,11 +25,12 @@ It's written in Stet and needs no server. Stet's pages are experimental, and thi
 - Only tested: that the page gives a chapter's layouts one study, and how patches, orchards and streaks become soil.
 
 **The verdict uses only harvested yields, and there's no clear winner when differences are within the estimated noise.**
+- A winner needs four plots of each wheat, so four blocks. With fewer, the page says so and draws no band of noise, and the trial scores as unclear. The chapters that go by face value name the wheat on top all the same.
 - Proved: the noise, the verdict and its words depend only on the yields, and on whether they grew in blocks. A harvest counts as blocked exactly when it was sown in blocks.
 - Checked by the compiler: package.stet stops the verdict, its words and the layouts from calling the code that knows the soil, the true yields or which wheat is best. It can't limit who reads a constant, so none of those is one. The view that draws the verdict could still reach them through reader.stet.
 - Proved: the headline says that a wheat wins exactly when it leads every other by more than the noise, and otherwise says "No clear winner". No wheat wins on a tie, or with fewer than two plots. The earlier chapters' headline names the wheat that's on top, or a tie.
 - Proved: the total at which the band of noise starts is the second highest, and a wheat passes that by more than the noise exactly when it wins.
-- Only tested: the size of the noise, which is the least significant difference at 5%. The proofs would hold for any size. It's compared with a textbook analysis of variance, for two to eight plots of each wheat, with Student's t worked out afresh. Among equal wheats that are shuffled over a full field, it lets a winner through in under 5% of trials. With only a few blocks it can do much worse, as the first question above says.
+- Only tested: the size of the noise, which is the least significant difference at 5%. The proofs would hold for any size. It's compared with a textbook analysis of variance, for two to eight plots of each wheat, with Student's t worked out afresh. Among equal wheats that are shuffled over a full field, it lets a winner through in under 5% of trials. With only a few blocks it can do worse.
 - Only tested: the sentence under the headline, and its figures.
 
 **A trial is scored against the truly best wheat.**
@@ -64,7 +57,7 @@ The proofs are about calls that return. Some indexes and sums are only checked a
 - The first field was chosen to make each chapter's point for the wheats as they start, and the story admits that it's an awkward one. The other 499 weren't chosen. The orchard's two chapters open on the first field that fools her pattern.
 - Until the chapter on noise, a trial is scored only by which wheat is on top. A tie counts as the best wheat not being on top.
 - The fields and the best wheat are the same on every visit, and a reload starts the story over.
-- Her blocks are saved in the browser, and shared by its tabs. Undo goes back no further than a reload, or another tab's change.
+- Her blocks, and nothing else, are saved in the browser and shared by its tabs. Undo goes back no further than a reload, or another tab's change. There's no Redo.
 
 ## The code
 
