@@ -28,9 +28,9 @@ It's written in Stet and needs no server. Stet's pages are experimental, and thi
 - A winner needs four plots of each wheat, so four blocks. With fewer, the page says so and draws no band of noise, and the trial scores as unclear. The chapters that go by face value name the wheat on top all the same.
 - Proved: the noise, the verdict and its words depend only on the yields, and on whether they grew in blocks. A harvest counts as blocked exactly when it was sown in blocks.
 - Checked by the compiler: package.stet stops the verdict, its words and the layouts from calling the code that knows the soil, the true yields or which wheat is best. It can't limit who reads a constant, so none of those is one. The view that draws the verdict could still reach them through reader.stet.
-- Proved: the headline says that a wheat wins exactly when it leads every other by more than the noise, and otherwise says "No clear winner". No wheat wins on a tie, or with fewer than two plots. The earlier chapters' headline names the wheat that's on top, or a tie.
+- Proved: the headline says that a wheat wins exactly when it leads every other by more than the noise, and otherwise says "No clear winner". No wheat wins on a tie, or with fewer than four plots. The earlier chapters' headline names the wheat that's on top, or a tie.
 - Proved: the total at which the band of noise starts is the second highest, and a wheat passes that by more than the noise exactly when it wins.
-- Only tested: the size of the noise, which is the least significant difference at 5%. The proofs would hold for any size. It's compared with a textbook analysis of variance, for two to eight plots of each wheat, with Student's t worked out afresh. Among equal wheats that are shuffled over a full field, it lets a winner through in under 5% of trials. With only a few blocks it can do worse.
+- Only tested: the size of the noise, which is the least significant difference at 5%. The proofs would hold for any size. It's compared with a textbook analysis of variance, for four to eight plots of each wheat, with Student's t worked out afresh. Among equal wheats that are shuffled over a full field, it lets a winner through in under 5% of trials. Four blocks can do worse: on the strongest orchard, at an edge of 1, they name a wrong winner in 19 trials of 500.
 - Only tested: the sentence under the headline, and its figures.
 
 **A trial is scored against the truly best wheat.**

@@ -20,6 +20,18 @@ pub fn open_story() -> BrowserTab {
 
 pub fn go_to(tab: BrowserTab, chapter: Chapter) { tab.click("Go to {chapter.title}") }
 
+pub fn fence_in(tab: BrowserTab, cells: [Int]) {
+  for cell in cells { tab.click(css("#cell-{cell}")) }
+}
+
+// The defaults are where the last chapter's dials start.
+pub fn set_dials(tab: BrowserTab, patches: Int = 6, orchard: Int = 9, streak: Int = 0, edge: Int = 4) {
+  tab.type("Patches", "{patches}")
+  tab.type("Old orchard", "{orchard}")
+  tab.type("Wet streak", "{streak}")
+  tab.type("Cricket's edge", "{edge}")
+}
+
 pub fn caption(tab: BrowserTab) -> Text { tab.texts(css(".caption"))[0] }
 
 // The numbers under the dots of the scores that are inside this selector.

@@ -13,10 +13,10 @@ pub fn of(harvest: Harvest) -> Report {
   claim (result.headline == "No clear winner")
     == every wheat: Wheat { not harvest.is_clear_winner(wheat) }
 
-  // The reader is never told that a wheat won if another matched it, or it had only one plot.
+  // The reader is never told that a wheat won if another matched it, or on fewer than four plots.
   claim every wheat: Wheat {
     if result.headline == "{wheat.title} wins" {
-      harvest.replicates.size >= 2 and harvest.is_on_top(wheat)
+      harvest.replicates.size >= 4 and harvest.is_on_top(wheat)
     }
   }
 
@@ -51,7 +51,7 @@ pub fn at_face_value(harvest: Harvest) -> Report {
 const tie = "The top wheats yielded the same."
 
 fn reason_for(harvest: Harvest) -> Text {
-  noise = harvest.noise() else return "It takes two plots of each wheat to measure the noise."
+  noise = harvest.noise() else return "It takes four blocks to name a winner."
   leader = harvest.leader() else return tie
   lead = lead_of(harvest, leader)
   places = places_to_tell(harvest, lead, [0, noise])

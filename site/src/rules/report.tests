@@ -3,28 +3,36 @@ fn said_of(replicates: List<List<Int>>) -> Text {
   "{report.headline}. {report.reason}"
 }
 
+fn twice(replicates: List<List<Int>>) -> List<List<Int>> { replicates + replicates }
+
 test "a report gives the lead and the noise for an average plot" {
-  expect said_of([[700, 600, 500, 400], [720, 620, 520, 420]])
-    == "Amber wins. Amber leads by 10.0 bushels, beyond the noise of 3.9."
-  expect said_of([[600, 610, 500, 400], [620, 630, 520, 420]])
-    == "No clear winner. Bluejay leads by 1.0 bushels, within the noise of 3.9."
+  expect said_of(twice([[700, 600, 500, 400], [720, 620, 520, 420]]))
+    == "Amber wins. Amber leads by 10.0 bushels, beyond the noise of 1.8."
+  expect said_of(twice([[600, 610, 500, 400], [620, 630, 520, 420]]))
+    == "No clear winner. Bluejay leads by 1.0 bushels, within the noise of 1.8."
 }
 
 test "a close call is given to two places" {
-  // The variance is 100, so the noise is 2.306 times the root of 600, or 56 over three plots.
-  expect said_of([[619, 600, 500, 400], [629, 610, 510, 410], [639, 620, 520, 420]])
-    == "Amber wins. Amber leads by 1.90 bushels, beyond the noise of 1.87."
+  // The variance is 33.3, so the noise is 2.179 times the root of 267, or 35 over four plots.
+  expect said_of(twice([[609, 600, 500, 400], [619, 610, 510, 410]]))
+    == "Amber wins. Amber leads by 0.90 bushels, beyond the noise of 0.88."
 }
 
 test "a slim lead is given to two places" {
-  expect said_of([[601, 600, 500, 400], [610, 610, 510, 410], [620, 620, 520, 420]])
-    == "No clear winner. Amber leads by 0.03 bushels, within the noise of 1.83."
+  var replicates = twice([[600, 600, 500, 400], [610, 610, 510, 410]])
+  replicates[0][0] += 1
+  expect said_of(replicates)
+    == "No clear winner. Amber leads by 0.03 bushels, within the noise of 0.88."
 }
 
-test "a report explains a tie, and a trial that's too small" {
-  expect said_of([[7, 7, 1, 1], [7, 7, 1, 1]])
+test "a report explains a tie" {
+  expect said_of(List.filled(4, [7, 7, 1, 1]))
     == "No clear winner. The top wheats yielded the same."
-  expect said_of([]) == "No clear winner. It takes two plots of each wheat to measure the noise."
+}
+
+test "a report explains a trial that's too small, whether it has a leader or a tie" {
+  expect said_of(List.filled(each(0..4), [each(7, 900), 7, 1, 1]))
+    == "No clear winner. It takes four blocks to name a winner."
 }
 
 test "at face value, any lead will do" {
@@ -40,11 +48,11 @@ test "the figures bear out the headline, however close the call" (
   is_blocked: Bool,
 ) {
   set_time_limit(120s)
-  (repeats, past_noise, leader) = (each(2..=8), each(-1..=1), Wheat.all[each(0..4)])
+  (repeats, past_noise, leader) = (each(4..=8), each(-1..=1), Wheat.all[each(0..4)])
   var replicates =
     List.filled_by(repeats, row => yields[row * 4..row * 4 + 4].map(amount => Int(amount)))
   start = Harvest { replicates, is_blocked }
-  noise = start.noise() else panic("there are two plots each")
+  noise = start.noise() else panic("there are four plots each")
 
   // Adding the same to each of a wheat's plots brings its lead up to the noise, which stays as it
   // was.
@@ -77,7 +85,9 @@ test "a wheat that's said to lead is given a lead above zero, and near the true 
   var replicates: List<List<Int>> = List.filled_by(repeats, row => List.filled(4, 600 + row * 10))
   replicates[0][each(0..4)] += lead
   harvest = Harvest { replicates, is_blocked: each(false, true) }
-  for said in [of(harvest), at_face_value(harvest)] {
+  var reports: List<Report> = [at_face_value(harvest)]
+  if repeats >= 4 { reports.push(of(harvest)) }
+  for said in reports {
     gap = said.reason.cut_text("leads by ").1?.cut(' ').0.to_float() else panic("it has a lead")
     expect gap > 0.0 and gap.is_near(F64(lead) / F64(repeats * 10), 0.0501)
   }

@@ -41,8 +41,10 @@ test "at the ends of her dials, a field full of blocks very seldom names the wro
   expect wrong_winners(ground, blocking) <= 15
 }
 
-// One wheat gets both rich spots a quarter of the time, and its two plots then agree.
-test "an orchard can fool just two blocks, so the story promises nothing of so few" {
-  two = Blocking.of([[0, 1, 8, 9], [2, 3, 10, 11]]) else panic("they're squares")
-  expect wrong_winners(Ground { patches: 0, orchard: 15 }, two) == 76
+// With two squares, one wheat gets both rich spots a quarter of the time, and its plots then agree.
+test "the strongest orchard gets no wrong winner from two blocks or three, and few from four" {
+  (made, wrong) = each((2, 0), (3, 0), (4, 19))
+  squares = Blocking.of(blocks.squares.blocks[..made].map(block => block.cells))
+    else panic("they're squares")
+  expect wrong_winners(Ground { patches: 0, orchard: 15 }, squares) == wrong
 }

@@ -6,16 +6,17 @@ fn Study.times(self, design: Design, outcome: Outcome) -> Int {
   @outcomes(design).count(other => other == outcome)
 }
 
-fn twice(yields: List<Int>, spread: Int) -> Harvest {
-  Harvest { replicates: [yields, yields.map(amount => amount + spread)], is_blocked: false }
+fn four_plots(yields: List<Int>, spread: Int) -> Harvest {
+  richer = yields.map(amount => amount + spread)
+  Harvest { replicates: [yields, richer, yields, richer], is_blocked: false }
 }
 
 test "a trial is marked by its verdict, and failing that by its leader" {
-  expect outcome_of(twice([600, 600, 650, 600], 2)) == :right
-  expect outcome_of(twice([600, 600, 650, 600], 90)) == :leans_right
-  expect outcome_of(twice([650, 600, 600, 600], 90)) == :leans_wrong
-  expect outcome_of(twice([650, 600, 650, 600], 2)) == :leans_wrong
-  expect outcome_of(twice([650, 600, 600, 600], 2)) == :wrong
+  expect outcome_of(four_plots([600, 600, 650, 600], 2)) == :right
+  expect outcome_of(four_plots([600, 600, 650, 600], 90)) == :leans_right
+  expect outcome_of(four_plots([650, 600, 600, 600], 90)) == :leans_wrong
+  expect outcome_of(four_plots([650, 600, 650, 600], 2)) == :leans_wrong
+  expect outcome_of(four_plots([650, 600, 600, 600], 2)) == :wrong
 }
 
 test "layouts that fill the same field bring in the same grain altogether" {
@@ -50,9 +51,10 @@ test "blocks help on patches, and on a streak only if they follow it" {
   expect wet.times(:blocked(blocks.surveyed), :right) > 3 * wet.times(:shuffled, :right)
 }
 
-test "with fewer than two blocks, no trial names a winner" {
+test "with fewer than four blocks, no trial names a winner" {
   var blocking = Blocking()
-  if each(false, true) { blocking.add(blocks.squares.blocks[0]) }
+  for block in blocks.squares.blocks[..each(0..4)] { blocking.add(block) }
+
   outcomes = study_of(patchy).outcomes(:blocked(blocking))
   expect not outcomes.has(:right) and not outcomes.has(:wrong)
 }

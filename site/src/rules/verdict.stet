@@ -16,7 +16,8 @@ pub spec fn Harvest.is_on_top(self, wheat: Wheat) -> Bool {
 }
 
 pub spec fn Harvest.is_clear_winner(self, wheat: Wheat) -> Bool {
-  @noise() is some(noise)
+  @replicates.size >= 4
+    and @noise() is some(noise)
     and every other: Wheat { other == wheat or @total(wheat) - @total(other) > noise }
 }
 
@@ -55,9 +56,9 @@ pub fn Harvest.second_total(self) -> Int {
 pub fn Harvest.winner(self) -> Wheat? {
   claim every wheat: Wheat { (result == wheat) == @is_clear_winner(wheat) }
 
-  // Growers are never sent to a wheat that another matched, or on the word of a single plot.
+  // Growers are never sent to a wheat that another matched, or on the word of a few plots.
   claim if result is some(wheat) {
-    @replicates.size >= 2 and every other: Wheat { other == wheat or @total(other) < @total(wheat) }
+    @replicates.size >= 4 and every other: Wheat { other == wheat or @total(other) < @total(wheat) }
   }
 
   @ahead_by(try @noise())
@@ -70,12 +71,15 @@ pub proof fn only_a_winner_clears_the_band(harvest: Harvest, wheat: Wheat) {
   }
 }
 
-// The widest gap between two totals that's put down to chance: the least significant difference,
-// at 5%. It can't be estimated until each wheat has two plots.
-pub fn Harvest.noise(self) -> Size? {
-  claim (result is none) == (@replicates.size < 2)
+// With fewer plots of each wheat, one wheat's plots too often agree by chance.
+const fewest_repeats = 4
 
-  if @repeats() < 2 { return none }
+// The widest gap between two totals that's put down to chance: the least significant difference,
+// at 5%. There's none, and so no winner, until each wheat has enough plots.
+pub fn Harvest.noise(self) -> Size? {
+  claim (result is none) == (@replicates.size < 4)
+
+  if @repeats() < fewest_repeats { return none }
   freedom = (@repeats() - 1) * (if @is_blocked { wheat_count - 1 } else { wheat_count })
   variance = @unexplained() / F64(freedom)
   noise = student_t[freedom - 1] * (2.0 * variance * F64(@repeats())).sqrt()

@@ -1,41 +1,50 @@
 import math { pi }
 
-// Cricket leads in each of three blocks, whose soils differ by far more than its lead.
-const uneven: List<List<Int>> = [[600, 580, 660, 590], [500, 470, 545, 510], [700, 690, 750, 680]]
+// Cricket leads in each of four blocks, whose soils differ by far more than its lead.
+const uneven: List<List<Int>> = [
+  [600, 580, 660, 590],
+  [500, 470, 545, 510],
+  [700, 690, 750, 680],
+  [640, 610, 700, 650],
+]
 
 // The noise in these two tests comes from a textbook analysis of variance, done separately.
 test "without blocks, uneven ground is noise that hides a lead" {
   harvest = Harvest { replicates: uneven, is_blocked: false }
-  expect harvest.total(:cricket) == 1955 and harvest.second_total() == 1800
-  expect harvest.noise() == 564
+  expect harvest.total(:cricket) == 2655 and harvest.second_total() == 2440
+  expect harvest.noise() == 521
   expect harvest.leader() == Wheat.cricket and harvest.winner() is none
 }
 
 test "blocks take uneven ground out of the noise" {
   harvest = Harvest { replicates: uneven, is_blocked: true }
-  expect harvest.noise() == 67
+  expect harvest.noise() == 69
   expect harvest.winner() == Wheat.cricket
 }
 
 test "a lead has to be more than the noise" {
-  // The variance is 50, so the noise is 2.776 times the root of 200, or 39.3.
-  level = Harvest { replicates: [[619, 600, 500, 400], [629, 609, 511, 410]], is_blocked: false }
-  expect level.noise() == 39 and level.total(:amber) - level.second_total() == 39
+  // The variance is about 33, so the noise is 2.179 times the root of 264, or 35.4.
+  rows: List<List<Int>> = [[609, 600, 500, 400], [619, 610, 510, 410], [609, 600, 500, 400]]
+  level = Harvest { replicates: rows + [[618, 610, 510, 410]], is_blocked: false }
+  expect level.noise() == 35 and level.total(:amber) - level.second_total() == 35
   expect level.winner() is none
 
-  ahead = Harvest { replicates: [[620, 600, 500, 400], [630, 610, 510, 410]], is_blocked: false }
-  expect ahead.noise() == 39 and ahead.winner() == Wheat.amber
+  ahead = Harvest { replicates: rows + [[619, 610, 510, 410]], is_blocked: false }
+  expect ahead.noise() == 35 and ahead.winner() == Wheat.amber
 }
 
-test "one plot each never gives a winner, however far ahead it is" {
-  harvest = Harvest { replicates: [[900, 100, 100, 100]], is_blocked: each(false, true) }
-  expect harvest.leader() == Wheat.amber and harvest.winner() is none
+test "it takes four plots each to win, however far ahead a wheat is" {
+  repeats = each(1..=8)
+  replicates: List<List<Int>> = List.filled_by(repeats, row => [900 + row, 100, 100, 100])
+  harvest = Harvest { replicates, is_blocked: each(false, true) }
+  expect harvest.leader() == Wheat.amber
+  expect harvest.winner() == (if repeats < 4 { none } else { Wheat.amber })
 }
 
 test "a tie or an empty field has no leader" {
-  tie = Harvest { replicates: [[7, 7, 1, 1], [7, 7, 1, 1]], is_blocked: false }
+  tie = Harvest { replicates: List.filled(4, [7, 7, 1, 1]), is_blocked: false }
   expect tie.noise() == 0 and tie.leader() is none and tie.winner() is none
-  expect tie.second_total() == 14
+  expect tie.second_total() == 28
 
   empty = Harvest { replicates: [], is_blocked: true }
   expect empty.leader() is none and empty.winner() is none
@@ -43,9 +52,9 @@ test "a tie or an empty field has no leader" {
 
 test "enriching a whole block changes neither the noise nor the verdict" (bonus: u8) {
   var replicates = copy uneven
-  for edit amount in replicates[each(0..3)] { amount += bonus }
+  for edit amount in replicates[each(0..4)] { amount += bonus }
   harvest = Harvest { replicates, is_blocked: true }
-  expect harvest.noise() == 67 and harvest.winner() == Wheat.cricket
+  expect harvest.noise() == 69 and harvest.winner() == Wheat.cricket
 }
 
 // The chance that Student's t falls between -t and t, by the closed forms for whole degrees of
@@ -90,9 +99,9 @@ fn textbook_noise(rows: [List<Int>], is_blocked: Bool) -> F64 {
 }
 
 test "the noise agrees with the textbook" (yields: [u8; 32], is_blocked: Bool) {
-  repeats = each(2..=8)
+  repeats = each(4..=8)
   replicates =
     List.filled_by(repeats, row => yields[row * 4..row * 4 + 4].map(amount => Int(amount)))
-  noise = Harvest { replicates, is_blocked }.noise() else panic("there are two plots each")
+  noise = Harvest { replicates, is_blocked }.noise() else panic("there are four plots each")
   expect -0.000001 < textbook_noise(replicates, is_blocked) - F64(noise) < 1.000001
 }

@@ -36,8 +36,9 @@ pub view Ending() {
       </p>
       <p>
         "The noise is the least significant difference at 5%, from an analysis of variance that "
-        "allows for any blocks. A wheat wins only if it leads every other by more than that. The "
-        "verdict never sees the soil or the true yields."
+        "allows for any blocks. A wheat wins only if it leads every other by more than that, and has "
+        "at least four plots, so it takes four blocks to name a winner. The verdict never "
+        "sees the soil or the true yields."
       </p>
     </details>
   </footer>

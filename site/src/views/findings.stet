@@ -74,9 +74,9 @@ test "the axis has room for every plot, and for the whole band of noise" (
   is_blocked: Bool,
 ) {
   replicates =
-    List.filled_by(each(2..=8), row => yields[row * 4..row * 4 + 4].map(amount => Int(amount) * 4))
+    List.filled_by(each(4..=8), row => yields[row * 4..row * 4 + 4].map(amount => Int(amount) * 4))
   harvest = Harvest { replicates, is_blocked }
-  noise = harvest.noise() else panic("there are two plots each")
+  noise = harvest.noise() else panic("there are four plots each")
   plots = replicates.flat_map(row => row.map(amount => F64(amount) / 10.0))
   axis = Axis(harvest)
   for bushels in plots + [harvest.in_bushels(harvest.second_total() + noise)] {

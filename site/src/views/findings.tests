@@ -1,5 +1,5 @@
 import test_tabs { BrowserTab, css }
-import ../steps { go_to, open_story, yields }
+import ../steps { counts, fence_in, go_to, open_story, set_dials, yields }
 
 with test_tabs
 
@@ -67,10 +67,55 @@ test "a band of noise that's wider than the plots' spread is drawn to its end" {
   tab = open_story()
   go_to(tab, :redraw)
   tab.click("Clear")
-  for cell in [0, 8, 16, 24, 4, 12, 20, 28] { tab.click(css("#cell-{cell}")) }
+  for column in [0, 2, 4, 6] {
+    fence_in(tab, [column, column + 8, column + 16, column + 24])
+  }
 
-  tab.click("Next field")
-  expect tab.texts(css(".average")) == ["58.8", "49.9", "57.9", "56.7"]
-  expect tab.has_text(css(".verdict"), "within the noise of 26.8.")
-  expect reading(tab, ".chart .noise", along: 1.0).is_near(57.9 + 26.8, 0.15)
+  set_dials(tab, patches: 0, orchard: 15, streak: 15)
+  tab.click(css("#workshop .layout-drawn .title"))
+  for _ in 0..2 { tab.click("Next field") }
+
+  expect yields(tab).max() == 796 and tab.texts(css(".average")).sorted()[2] == "62.5"
+  expect tab.has_text(css(".verdict"), "within the noise of 19.4.")
+  expect reading(tab, ".chart .noise", along: 1.0).is_near(62.5 + 19.4, 0.15)
+}
+
+fn fence_square(tab: BrowserTab, corner: Int) {
+  fence_in(tab, [corner, corner + 1, corner + 8, corner + 9])
+}
+
+test "it takes four blocks to get a band of noise, or any winner" {
+  set_time_limit(120s)
+  tab = open_story()
+  go_to(tab, :redraw)
+  tab.click("Clear")
+  for corner in [0, 2] { fence_square(tab, corner) }
+
+  expect counts(tab, "#redraw .layout-drawn") == [0, 279, 221, 0]
+  fence_square(tab, 4)
+  expect counts(tab, "#redraw .layout-drawn") == [0, 372, 128, 0]
+  expect tab.texts(css(".average")) == ["55.8", "59.7", "58.5", "57.9"]
+  expect tab.texts(css(".verdict")) == ["No clear winner It takes four blocks to name a winner."]
+  expect tab.count(css(".chart .noise")) == 0 and yields(tab).size == 12
+  fence_square(tab, 6)
+  expect counts(tab, "#redraw .layout-drawn") == [21, 379, 100, 0]
+  expect tab.has_text(css(".verdict"), "within the noise of 6.9.")
+  expect tab.count(css(".chart .noise")) == 1
+
+  set_dials(tab, patches: 0, orchard: 15, streak: 0, edge: 1)
+  expect counts(tab, "#workshop .layout-drawn") == [9, 167, 305, 19]
+  tab.click("Undo")
+  expect counts(tab, "#workshop .layout-drawn") == [0, 167, 333, 0]
+  tab.click("Undo")
+  expect counts(tab, "#workshop .layout-drawn") == [0, 181, 319, 0]
+
+  tab.click(css("summary"))
+  expect tab.has_text(css(".ending details"), "it takes four blocks to name a winner")
+}
+
+test "at face value, two plots of each wheat still put one on top" {
+  set_time_limit(120s)
+  tab = open_story()
+  tab.click("2 plots each")
+  expect tab.texts(css(".verdict b")) == ["Bluejay is on top"]
 }
