@@ -119,3 +119,20 @@ test "at face value, two plots of each wheat still put one on top" {
   tab.click("2 plots each")
   expect tab.texts(css(".verdict b")) == ["Bluejay is on top"]
 }
+
+fn expect_findings(tab: BrowserTab, averages: List<Text>, verdict: Str) {
+  expect tab.texts(css(".average")) == averages
+  expect tab.texts(css(".verdict")) == [verdict]
+}
+
+test "averages of 58.1 and 57.9 go with a lead of 0.2" {
+  set_time_limit(120s)
+  tab = open_story()
+  go_to(tab, :redraw)
+  expect_findings(
+    tab,
+    ["56.3", "58.1", "57.9", "54.7"],
+    "No clear winner Bluejay leads by 0.2 bushels, within the noise of 3.8.",
+  )
+  expect counts(tab, "#redraw") == [79, 383, 38, 0, 252, 243, 5, 0]
+}
