@@ -1,4 +1,5 @@
 import test_tabs { BrowserTab, css }
+import ../rules/story { Chapter }
 import ../steps { counts, fence_in, go_to, open_story, set_dials, yields }
 
 with test_tabs
@@ -135,4 +136,37 @@ test "averages of 58.1 and 57.9 go with a lead of 0.2" {
     "No clear winner Bluejay leads by 0.2 bushels, within the noise of 3.8.",
   )
   expect counts(tab, "#redraw") == [79, 383, 38, 0, 252, 243, 5, 0]
+}
+
+// The figures in some words, each as its digits and its number of decimal places.
+fn figures_in(words: Str) -> List<(Int, Int)> {
+  words.words().list().filter_map(word => {
+    (whole, part) = (word.strip_suffix(".") else word).cut('.')
+    decimals = try part
+    (try "{whole}{decimals}".to_int(), decimals.size)
+  })
+}
+
+test "in every chapter, subtracting the top two averages gives the stated lead" {
+  set_time_limit(300s)
+  tab = open_story()
+  for chapter in Chapter.all[1..] {
+    go_to(tab, chapter)
+    for _ in 0..8 {
+      averages = figures_in(tab.texts(css(".average")).join(" ")).sorted()
+      said = tab.texts(css(".verdict"))[0]
+      stated = figures_in(said)
+      if said.contains("leads by") {
+        expect stated[0].0 == averages[3].0 - averages[2].0 > 0
+        expect (averages + stated).all(figure => figure.1 == stated[0].1)
+        if chapter.has_verdict {
+          expect said.contains("beyond") == (stated[0].0 > stated[1].0)
+        }
+      } else {
+        expect averages[3] == averages[2]
+      }
+
+      tab.click("Next field")
+    }
+  }
 }
