@@ -172,8 +172,7 @@ test "an empty field, or one with a single block, has no clear winner" {
   tab.click("Clear")
   expect counts(tab, "#redraw .layout-drawn") == [0, 0, 500, 0] and tab.count(css(".plot")) == 0
   drag_over(tab, [0, 3])
-  expect tab.texts(css(".verdict"))
-    == ["No clear winner It takes four blocks to name a winner."]
+  expect tab.texts(css(".verdict")) == ["No clear winner It takes four blocks to name a winner."]
 }
 
 test "columns do worse than rows, and drawing along the streak matches the surveyor" {

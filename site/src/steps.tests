@@ -25,7 +25,13 @@ pub fn fence_in(tab: BrowserTab, cells: [Int]) {
 }
 
 // The defaults are where the last chapter's dials start.
-pub fn set_dials(tab: BrowserTab, patches: Int = 6, orchard: Int = 9, streak: Int = 0, edge: Int = 4) {
+pub fn set_dials(
+  tab: BrowserTab,
+  patches: Int = 6,
+  orchard: Int = 9,
+  streak: Int = 0,
+  edge: Int = 4,
+) {
   tab.type("Patches", "{patches}")
   tab.type("Old orchard", "{orchard}")
   tab.type("Wet streak", "{streak}")

@@ -1,11 +1,39 @@
 // How numbers are written on the page.
 
-pub fn bushels(tenths: Int) -> Text { (F64(tenths) / 10.0).to_fixed(1) }
+pub fn bushels(tenths: Int) -> Text { written(tenths, 1) }
 
-// An average in bushels. It's rounded as a whole number, since a float would take 6.35 down to 6.3.
-pub fn average(tenths: Int, plots: Int, places: Int = 1) -> Text {
-  scale = 10.pow(places)
-  (F64(rounded(tenths * scale, plots * 10)) / F64(scale)).to_fixed(places)
+pub type Places = Int where 1 <= it <= 3
+
+// How many of this decimal place make a tenth.
+pub table per_tenth(places: Places) -> Int {
+  1    => 1
+  2    => 10
+  else => 100
+}
+
+// An average in bushels, as a whole number of its last decimal place. A float would take 6.35 down
+// to 6.3.
+pub fn average(tenths: Int, plots: Int, places: Places) -> Int {
+  // It's the nearest such number, and a half goes up.
+  claim if plots > 0 {
+    -plots < 2 * (result * plots - tenths * per_tenth(places)) <= plots
+  }
+
+  rounded(tenths * per_tenth(places), plots)
+}
+
+pub proof fn averages_keep_their_order(one: Int, other: Int, plots: Int, places: Places) {
+  claim if one <= other
+      and plots > 0
+      and average(one, plots, places) returns less
+      and average(other, plots, places) returns more {
+    less <= more
+  }
+}
+
+// Puts the point into a whole number of the last decimal place.
+pub fn written(amount: Int, places: Places) -> Text {
+  (F64(amount) / F64(per_tenth(places) * 10)).to_fixed(places)
 }
 
 fn rounded(top: Int, bottom: Int) -> Int { (top * 2 + bottom).floor_div(bottom * 2) }
@@ -25,4 +53,5 @@ expect [0, 1, 117, 118, 499, 500].map(part => percent(part, 500))
 
 expect signed_bushels(-4) == "−0.4" and signed_bushels(71) == "+7.1"
 expect bushels(678) == "67.8" and bushels(600) == "60.0"
-expect average(508, 8) == "6.4" and average(56, 3, places: 2) == "1.87"
+expect average(508, 8, 1) == 64 and average(56, 3, 2) == 187 and average(1, 8, 3) == 13
+expect written(187, 2) == "1.87" and written(13, 3) == "0.013"

@@ -1,9 +1,10 @@
 // Puts a verdict into words. Like the verdict itself, this sees only the harvest.
-import ./figures
+import ./figures { Places, average, written }
 import ./verdict { Harvest }
 import ./wheat { Wheat }
 
-pub data Report { headline: Text, reason: Text }
+// The averages that are shown with a report take its decimal places.
+pub data Report { headline: Text, reason: Text, places: Places = 1 }
 
 pub fn of(harvest: Harvest) -> Report {
   claim every wheat: Wheat {
@@ -21,7 +22,16 @@ pub fn of(harvest: Harvest) -> Report {
   }
 
   headline = if harvest.winner() is some(wheat) { "{wheat.title} wins" } else { "No clear winner" }
-  Report { headline, reason: reason_for(harvest) }
+  noise = harvest.noise() else return Report { headline, reason: too_few }
+  leader = harvest.leader() else return Report { headline, reason: tie }
+  relation = if harvest.winner() is none { "within" } else { "beyond" }
+  lead = lead_of(harvest, leader, noise)
+  (gap, margin) = (written(lead.gap, lead.places), written(lead.margin, lead.places))
+  Report {
+    headline,
+    reason: "{leader.title} leads by {gap} bushels, {relation} the noise of {margin}.",
+    places: lead.places,
+  }
 }
 
 // If a harvest is ever made to carry more than its yields, the rest still has no say.
@@ -41,35 +51,89 @@ pub fn at_face_value(harvest: Harvest) -> Report {
   claim (result.headline == "A tie") == every wheat: Wheat { not harvest.is_on_top(wheat) }
 
   leader = harvest.leader() else return Report { headline: "A tie", reason: tie }
-  lead = lead_of(harvest, leader)
+
+  // With no noise to state, the lead only has to show above zero.
+  lead = lead_of(harvest, leader, 0)
   Report {
     headline: "{leader.title} is on top",
-    reason: "It leads by {per_plot(harvest, lead, places_to_tell(harvest, lead, [0]))} bushels.",
+    reason: "It leads by {written(lead.gap, lead.places)} bushels.",
+    places: lead.places,
   }
 }
 
 const tie = "The top wheats yielded the same."
+const too_few = "It takes four blocks to name a winner."
 
-fn reason_for(harvest: Harvest) -> Text {
-  noise = harvest.noise() else return "It takes four blocks to name a winner."
-  leader = harvest.leader() else return tie
-  lead = lead_of(harvest, leader)
-  places = places_to_tell(harvest, lead, [0, noise])
-  relation = if harvest.winner() is none { "within" } else { "beyond" }
-  (gap, margin) = (per_plot(harvest, lead, places), per_plot(harvest, noise, places))
-  "{leader.title} leads by {gap} bushels, {relation} the noise of {margin}."
+// A wheat's average as it's printed, in whole numbers of the last decimal place.
+pub fn average_of(harvest: Harvest, wheat: Wheat, places: Places) -> Int {
+  average(harvest.total(wheat), harvest.repeats(), places)
 }
 
-fn lead_of(harvest: Harvest, leader: Wheat) -> Int {
-  harvest.total(leader) - harvest.second_total()
+// A lead and the noise as they're printed, in the same units.
+data Lead { gap: Int, margin: Int, places: Places }
+
+fn lead_of(harvest: Harvest, leader: Wheat, noise: Size) -> Lead {
+  proved require harvest.is_on_top(leader)
+
+  // A grower who subtracts the top two averages gets the lead.
+  spec runner_up = average_of(harvest, leader, result.places) - result.gap
+  claim any other: Wheat {
+    other != leader and average_of(harvest, other, result.places) == runner_up
+  }
+
+  claim every other: Wheat {
+    if other != leader and average_of(harvest, other, result.places) returns printed {
+      printed <= runner_up
+    }
+  } by {
+    figures.averages_keep_their_order(
+      harvest.total(other),
+      harvest.second_total(),
+      harvest.repeats(),
+      result.places,
+    )
+  }
+
+  // In any trial that fits on the field, the figures never contradict the words.
+  claim if 1 <= harvest.replicates.size <= 8 {
+    result.gap > 0
+      and (result.gap > result.margin) == every other: Wheat {
+        other == leader or harvest.total(leader) - harvest.total(other) > noise
+      }
+  }
+
+  Lead(harvest.total(leader), harvest.second_total(), harvest.repeats(), noise)
 }
 
-// A close call gets another decimal place, so that the figures bear the words out.
-fn places_to_tell(harvest: Harvest, lead: Int, apart_from: [Int]) -> Int {
-  written = per_plot(harvest, lead, 1)
-  if apart_from.any(other => per_plot(harvest, other, 1) == written) { 2 } else { 1 }
+// A close call gets more decimal places, so that the figures bear the words out.
+fn Lead.new(top: Int, second: Int, plots: Int, noise: Size) -> Lead {
+  claim result.gap == average(top, plots, result.places) - average(second, plots, result.places)
+  claim result.margin
+    == (if top - second == noise { result.gap } else { average(noise, plots, result.places) })
+  claim if top > second and 1 <= plots <= 8 {
+    result.gap > 0
+      and (result.gap > result.margin) == (top - second > noise)
+      and (result.gap < result.margin) == (top - second < noise)
+  } by {
+    cases plots
+  }
+
+  if top - second == noise {
+    level = Lead.rounded(top, second, plots, noise, 2)
+    return Lead { ..level, margin: level.gap }
+  }
+
+  is_beyond = top - second > noise
+  for places in 1..=2 {
+    lead = Lead.rounded(top, second, plots, noise, places)
+    is_true_side = if is_beyond { lead.gap > lead.margin } else { lead.gap < lead.margin }
+    if lead.gap > 0 and is_true_side { return lead }
+  }
+
+  Lead.rounded(top, second, plots, noise, 3)
 }
 
-fn per_plot(harvest: Harvest, total: Int, places: Int) -> Text {
-  figures.average(total, harvest.repeats(), places)
+fn Lead.rounded(top: Int, second: Int, plots: Int, noise: Size, places: Places) -> Lead {
+  gap = average(top, plots, places) - average(second, plots, places)
+  Lead { gap, margin: average(noise, plots, places), places }
 }

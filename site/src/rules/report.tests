@@ -43,6 +43,40 @@ test "at face value, any lead will do" {
     == Report { headline: "A tie", reason: "The top wheats yielded the same." }
 }
 
+// An average by long division, with the half rounded up. It shares no code with the report.
+fn divided(tenths: Int, plots: Int, places: Int) -> Int {
+  longer = (tenths * 10.pow(places)).floor_div(plots)
+  longer.floor_div(10) + (if longer.floor_mod(10) >= 5 { 1 } else { 0 })
+}
+
+fn with_point(digits: Int, places: Int) -> Text {
+  "{digits / 10.pow(places)}.{(digits % 10.pow(places)).zero_pad(places)}"
+}
+
+// The figures that a report of a lead should have, worked out slowly from the rule in README.md.
+fn expect_figures(harvest: Harvest, said: Report, noise: Int?) {
+  plots = harvest.replicates.size
+  totals = [0, 1, 2, 3].map(at => harvest.replicates.sum(row => row[at]))
+  lead = totals.sorted()[3] - totals.sorted()[2]
+  for places in (if noise == lead { 2 } else { 1 })..=3 {
+    averages = totals.map(total => divided(total, plots, places))
+    gap = averages.sorted()[3] - averages.sorted()[2]
+    if gap == 0 { continue }
+    if noise is some(width) {
+      margin = if width == lead { gap } else { divided(width, plots, places) }
+      if (lead > width and gap <= margin) or (lead < width and gap >= margin) { continue }
+      expect said.reason.ends_with("the noise of {with_point(margin, places)}.")
+    }
+
+    expect said.reason.contains("leads by {with_point(gap, places)} bushels")
+    expect said.places == places
+    expect Wheat.all.map(wheat => average_of(harvest, wheat, said.places)) == averages
+    return
+  }
+
+  panic("three places are always enough")
+}
+
 test "the figures bear out the headline, however close the call" (
   yields: [u8; 32],
   is_blocked: Bool,
@@ -62,12 +96,13 @@ test "the figures bear out the headline, however close the call" (
   lead = start.total(leader) + bonus * repeats - rival
   if lead <= 0 { return }
 
-  report = of(Harvest { replicates, is_blocked })
+  harvest = Harvest { replicates, is_blocked }
+  report = of(harvest)
+  expect_figures(harvest, report, noise)
   numbers = report.reason.split(' ')
     .list()
     .filter_map(word => (word.strip_suffix(".") else word).to_float())
   [gap, margin] = numbers else panic("{report.reason} should have two figures")
-  expect gap.is_near(F64(lead) / F64(repeats * 10), 0.0501)
   expect margin.is_near(F64(noise) / F64(repeats * 10), 0.0501)
   if past_noise > 0 {
     expect report.headline == "{leader.title} wins"
@@ -80,15 +115,30 @@ test "the figures bear out the headline, however close the call" (
   }
 }
 
-test "a wheat that's said to lead is given a lead above zero, and near the true one" {
-  (repeats, lead) = (each(2..=8), each(1..=12))
+test "a wheat that's said to lead is given a lead above zero, however the averages round" {
+  (repeats, lead) = (each(1..=8), each(1..=12))
   var replicates: List<List<Int>> = List.filled_by(repeats, row => List.filled(4, 600 + row * 10))
+  replicates[0] = List.filled(4, each(600, 603))
   replicates[0][each(0..4)] += lead
   harvest = Harvest { replicates, is_blocked: each(false, true) }
-  var reports: List<Report> = [at_face_value(harvest)]
-  if repeats >= 4 { reports.push(of(harvest)) }
-  for said in reports {
-    gap = said.reason.cut_text("leads by ").1?.cut(' ').0.to_float() else panic("it has a lead")
-    expect gap > 0.0 and gap.is_near(F64(lead) / F64(repeats * 10), 0.0501)
-  }
+  expect_figures(harvest, at_face_value(harvest), none)
+  if harvest.noise() is some(noise) { expect_figures(harvest, of(harvest), noise) }
+}
+
+test "a call that's too close for two places gets three" {
+  // Over eight plots the averages are 60.7125 and 60.125, and the noise is 0.575.
+  expect Lead(4857, 4810, 8, 46) == Lead { gap: 588, margin: 575, places: 3 }
+}
+
+test "a lead that equals the noise takes two places, and the noise is the same figure" {
+  // The lead and the noise are both 0.575, which by itself would round to 0.58.
+  expect Lead(4856, 4810, 8, 46) == Lead { gap: 57, margin: 57, places: 2 }
+}
+
+test "with no lead to state, the averages keep one place" {
+  tied = Harvest { replicates: List.filled(4, [7, 7, 1, 1]), is_blocked: true }
+  expect of(tied).places == 1 and at_face_value(tied).places == 1
+
+  few = Harvest { replicates: [[8, 7, 1, 1], [7, 7, 1, 1], [7, 7, 1, 1]], is_blocked: true }
+  expect of(few).places == 1 and at_face_value(few).places == 2
 }

@@ -1,6 +1,6 @@
 // The yields of the trial that's on the stage, and what can be concluded from them.
-import ../rules/figures
-import ../rules/report
+import ../rules/figures { Places, written }
+import ../rules/report { Report }
 import ../rules/verdict { Harvest }
 import ../rules/wheat { Wheat }
 import ./badge { WheatName }
@@ -28,14 +28,19 @@ fn Axis.percent(self, bushels: F64) -> F64 {
   ((bushels - F64(@low)) / F64(@high - @low) * 100.0).round_to(2)
 }
 
+fn report_on(harvest: Harvest, has_verdict: Bool) -> Report {
+  if has_verdict { report.of(harvest) } else { report.at_face_value(harvest) }
+}
+
 pub view Verdict(harvest: Harvest, has_verdict: Bool) {
-  live said = if has_verdict { report.of(harvest) } else { report.at_face_value(harvest) }
+  live said = report_on(harvest, has_verdict)
 
   <p class="verdict" role="status"><b>{@said.headline}</b>" "<span>{@said.reason}</span></p>
 }
 
 pub view YieldChart(harvest: Harvest, has_verdict: Bool) {
   live axis = Axis(harvest)
+  live places = report_on(harvest, has_verdict).places
 
   <div class="chart">
     <div class="scale" aria-hidden="true">
@@ -49,11 +54,13 @@ pub view YieldChart(harvest: Harvest, has_verdict: Bool) {
       }
     </div>
     <div class="heading">"Average"</div>
-    for wheat in Wheat.all key wheat { <Lane harvest={harvest} wheat={wheat} axis={@axis}/> }
+    for wheat in Wheat.all key wheat {
+      <Lane harvest={harvest} wheat={wheat} axis={@axis} places={@places}/>
+    }
   </div>
 }
 
-view Lane(harvest: Harvest, wheat: Wheat, axis: Axis) {
+view Lane(harvest: Harvest, wheat: Wheat, axis: Axis, places: Places) {
   <div class="lane wheat-{wheat.name}">
     <WheatName wheat={wheat}/>
     if harvest.repeats() > 0 {
@@ -64,7 +71,7 @@ view Lane(harvest: Harvest, wheat: Wheat, axis: Axis) {
         }
         <i class="mean" style.left="{axis.percent(harvest.in_bushels(total))}%"></i>
       </div>
-      <b class="average">{figures.average(total, harvest.repeats())}</b>
+      <b class="average">{written(report.average_of(harvest, wheat, places), places)}</b>
     }
   </div>
 }

@@ -100,7 +100,8 @@ test "it takes four blocks to get a band of noise, or any winner" {
   expect tab.count(css(".chart .noise")) == 0 and yields(tab).size == 12
   fence_square(tab, 6)
   expect counts(tab, "#redraw .layout-drawn") == [21, 379, 100, 0]
-  expect tab.has_text(css(".verdict"), "within the noise of 6.9.")
+  expect tab.texts(css(".verdict"))
+    == ["No clear winner Cricket leads by 0.5 bushels, within the noise of 6.9."]
   expect tab.count(css(".chart .noise")) == 1
 
   set_dials(tab, patches: 0, orchard: 15, streak: 0, edge: 1)
@@ -136,6 +137,54 @@ test "averages of 58.1 and 57.9 go with a lead of 0.2" {
     "No clear winner Bluejay leads by 0.2 bushels, within the noise of 3.8.",
   )
   expect counts(tab, "#redraw") == [79, 383, 38, 0, 252, 243, 5, 0]
+}
+
+test "a close call gives the averages, the lead and the noise two places" {
+  set_time_limit(120s)
+  tab = open_story()
+  go_to(tab, :redraw)
+  for _ in 1..5 { tab.click("Next field") }
+
+  tab.click(css("#redraw .layout-surveyed .title"))
+  expect_findings(
+    tab,
+    ["53.40", "53.34", "57.91", "54.46"],
+    "No clear winner Cricket leads by 3.45 bushels, within the noise of 3.45.",
+  )
+  tab.click(css("#redraw .layout-drawn .title"))
+  for _ in 5..13 { tab.click("Next field") }
+
+  expect_findings(
+    tab,
+    ["52.66", "48.61", "60.70", "54.66"],
+    "Cricket wins Cricket leads by 6.04 bushels, beyond the noise of 5.98.",
+  )
+  for _ in 463..513 { tab.click("Previous field") }
+
+  expect_findings(
+    tab,
+    ["58.78", "58.84", "58.30", "55.85"],
+    "No clear winner Bluejay leads by 0.06 bushels, within the noise of 4.78.",
+  )
+}
+
+// The totals are 5043, 4850, 5393 and 5090, and the noise is 302. Two places give 3.78 and 3.78.
+test "the closest calls get three places, which still fit on a phone" {
+  set_time_limit(120s)
+  tab = open_story()
+  tab.resize(360, 740)
+  set_dials(tab, patches: 7, edge: 5)
+  tab.click("Chart of yields")
+  height = tab.bounding_box(css(".stage")).height
+  for _ in 419..501 { tab.click("Previous field") }
+
+  expect_findings(
+    tab,
+    ["63.038", "60.625", "67.413", "63.625"],
+    "Cricket wins Cricket leads by 3.788 bushels, beyond the noise of 3.775.",
+  )
+  expect tab.bounding_box(css(".stage")).height == height
+  expect not tab.overflows_horizontally(css(".lane"))
 }
 
 // The figures in some words, each as its digits and its number of decimal places.
