@@ -58,3 +58,14 @@ test "each count says what it counts" {
   expect tab.texts(css("#noise .counts button")).filter_map(text => text.cut(' ').1)
     == ["right winner", "unclear, best on top", "unclear, best not on top", "wrong winner"]
 }
+
+test "an empty field gets no score, until Undo brings the blocks back" {
+  set_time_limit(120s)
+  tab = open_story()
+  go_to(tab, :redraw)
+  tab.click("Clear")
+  expect tab.texts(css(".layout-drawn")) == List.filled(2, "Your blocks Nothing sown yet")
+  expect counts(tab, "#redraw") == [252, 243, 5, 0]
+  tab.click("Undo")
+  expect counts(tab, "#redraw .layout-drawn") == [79, 383, 38, 0]
+}
