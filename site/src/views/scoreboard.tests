@@ -3,7 +3,7 @@ import ../rules/blocks
 import ../rules/planting { Pattern }
 import ../rules/soil { Ground }
 import ../rules/study { Design, Study }
-import ../steps { counts, go_to, open_story, yields }
+import ../steps { counts, fence_in, go_to, open_story, yields }
 
 with test_tabs
 
@@ -68,4 +68,27 @@ test "an empty field gets no score, until Undo brings the blocks back" {
   expect counts(tab, "#redraw") == [252, 243, 5, 0]
   tab.click("Undo")
   expect counts(tab, "#redraw .layout-drawn") == [79, 383, 38, 0]
+}
+
+test "each score has a percentage, dots and counts exactly when its title stages some plots" {
+  set_time_limit(180s)
+  tab = open_story()
+  go_to(tab, :redraw)
+  tab.click("Clear")
+
+  // Three plots are only a draft, and the fourth makes a block.
+  fence_in(tab, [0, 1, 2, 3][..each(3, 4)])
+  for chapter in Chapter.all[1..] {
+    for layout in chapter.layouts() {
+      score = "#{chapter.name} .layout-{layout.name}"
+      tab.click(css("{score} .title"))
+      expect tab.count(css("{score}.shown")) == 1
+      is_sown = tab.count(css(".plot")) > 0
+      for part in [".rate", ".dots", ".counts"] {
+        expect (tab.count(css("{score} {part}")) == 1) == is_sown
+      }
+
+      expect tab.has_text(css(score), "Nothing sown yet") != is_sown
+    }
+  }
 }
