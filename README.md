@@ -40,7 +40,7 @@ It's written in Stet and needs no server. Stet's pages are experimental, and thi
 **A trial is scored against the truly best wheat.**
 - Proved: the best wheat has the highest true yield. A trial is marked right exactly when that wheat wins, and wrong exactly when another does. With no winner, it leans right exactly when the best wheat is on top. At face value, it's right exactly when the best wheat is on top.
 - Proved: the order of the dots has every trial once, from the best outcome to the worst.
-- Only tested: the counts and percentages, and which chapters go by face value.
+- Only tested: the counts and percentages, that an empty field has none, and which chapters go by face value.
 
 **Drawing a block costs her only the blocks that she draws on.**
 - Proved: a plot that's picked joins the draft if it touches it, and otherwise starts a new one. Picking one that's in the draft drops it and those after it. A drag adds the plots that can join, and passes over the rest. The fourth plot makes a block, which replaces just the blocks that it overlaps, and no other pick changes a block.
@@ -56,7 +56,7 @@ The proofs are about calls that return. Some indexes and sums are only checked a
 
 ## What the brief left open
 
-- Plots outside any block lie fallow, and the trial goes on with the complete blocks.
+- Plots outside any block lie fallow, and the trial goes on with the complete blocks. With none, her score says "Nothing sown yet".
 - A new block replaces every block that it overlaps. Undo brings them back.
 - The first field was chosen to make each chapter's point for the wheats as they start, and the story admits that it's an awkward one. The other 499 weren't chosen. The orchard's two chapters open on the first field that fools her pattern.
 - Until the chapter on noise, a trial is scored only by which wheat is on top. A tie counts as the best wheat not being on top.

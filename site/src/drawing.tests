@@ -170,7 +170,7 @@ test "an empty field, or one with a single block, has no clear winner" {
   set_time_limit(120s)
   tab = open_pad()
   tab.click("Clear")
-  expect counts(tab, "#redraw .layout-drawn") == [0, 0, 500, 0] and tab.count(css(".plot")) == 0
+  expect counts(tab, "#redraw .layout-drawn").is_empty() and tab.count(css(".plot")) == 0
   drag_over(tab, [0, 3])
   expect tab.texts(css(".verdict")) == ["No clear winner It takes four blocks to name a winner."]
 }

@@ -22,6 +22,10 @@ pub spec fn Design.allows(self, planted: Planting) -> Bool {
   }
 }
 
+pub fn Design.sows_anything(self) -> Bool {
+  if self is :blocked(blocking) { not blocking.blocks.is_empty() } else { true }
+}
+
 // A trial with no clear winner leans right if the best wheat had the heaviest harvest.
 pub type Outcome = right | leans_right | leans_wrong | wrong
 

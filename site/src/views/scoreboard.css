@@ -11,7 +11,7 @@
 
 .score.shown { border-color: var(--foreground); background: var(--panel) }
 
-.title { display: flex; align-items: baseline; justify-content: space-between; gap: .5rem }
+.title { display: flex; align-items: baseline; justify-content: space-between; gap: .5rem; min-height: 1.65rem }
 .name { font-weight: 600 }
 .rate { color: var(--muted-foreground); font-size: .8rem; white-space: nowrap }
 .rate b { color: var(--dot); font: 700 1.5rem / 1.1 var(--font-heading) }
@@ -25,6 +25,9 @@
 .dots path { stroke: var(--dot); stroke-width: 8; stroke-linecap: round }
 .dots circle { fill: none; stroke: var(--foreground); stroke-width: 2.5 }
 .current .dots { animation: wipe-in 1.1s steps(50) }
+
+/* This is as tall as the dots and the counts, so that Clear doesn't move the page. */
+.unsown { padding-block: calc(10% + .9rem); line-height: 1.5rem; text-align: center }
 
 .counts { display: grid; grid-template-columns: auto auto; justify-content: space-between; column-gap: .5rem }
 .counts button { min-height: 1.5rem; font-size: .8rem; opacity: 1 }

@@ -17,6 +17,7 @@ pub view Scoreboard(chapter: Chapter) {
 
 view Score(chapter: Chapter, layout: Layout) {
   live design = reader.design_of(layout)
+  live is_sown = @design.sows_anything()
   live outcomes = reader.study_of(chapter.land).outcomes(@design)
   live results = Tally(if chapter.has_verdict { @outcomes } else { @outcomes.map(at_face_value) })
   live is_shown = reader.chapter == chapter and reader.layout == layout
@@ -33,30 +34,36 @@ view Score(chapter: Chapter, layout: Layout) {
       on.click={reader.show_layout(chapter, layout)}
     >
       <span class="name">{layout.title(reader.cut)}</span>
-      <span class="rate {chapter.spotlight().name}">
-        <b>{percent(@results.count(chapter.spotlight()), field_count)}</b>
-        if chapter.has_verdict { " clear and" }
-        " {chapter.spotlight().name}"
-      </span>
-    </button>
-    <Dots
-      results={@results}
-      marked={if reader.chapter == chapter { reader.field_number } else { none }}
-      on.pick={reader.show(chapter, layout, value)}
-    />
-    <div class="counts">
-      for outcome in Outcome.all key outcome {
-        if chapter.has_verdict or at_face_value(outcome) == outcome {
-          <button
-            class="plain {outcome.name}"
-            disabled={@results.count(outcome) == 0}
-            on.click={show_next(outcome)}
-          >
-            <b>"{@results.count(outcome)}"</b>" {label_of(outcome, chapter.has_verdict)}"
-          </button>
-        }
+      if @is_sown {
+        <span class="rate {chapter.spotlight().name}">
+          <b>{percent(@results.count(chapter.spotlight()), field_count)}</b>
+          if chapter.has_verdict { " clear and" }
+          " {chapter.spotlight().name}"
+        </span>
       }
-    </div>
+    </button>
+    if @is_sown {
+      <Dots
+        results={@results}
+        marked={if reader.chapter == chapter { reader.field_number } else { none }}
+        on.pick={reader.show(chapter, layout, value)}
+      />
+      <div class="counts">
+        for outcome in Outcome.all key outcome {
+          if chapter.has_verdict or at_face_value(outcome) == outcome {
+            <button
+              class="plain {outcome.name}"
+              disabled={@results.count(outcome) == 0}
+              on.click={show_next(outcome)}
+            >
+              <b>"{@results.count(outcome)}"</b>" {label_of(outcome, chapter.has_verdict)}"
+            </button>
+          }
+        }
+      </div>
+    } else {
+      <div class="unsown muted">"Nothing sown yet"</div>
+    }
   </div>
 }
 

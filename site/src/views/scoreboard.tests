@@ -63,7 +63,9 @@ test "an empty field gets no score, until Undo brings the blocks back" {
   set_time_limit(120s)
   tab = open_story()
   go_to(tab, :redraw)
+  undo = tab.bounding_box("Undo")
   tab.click("Clear")
+  expect tab.bounding_box("Undo").y.is_near(undo.y, 1.0)
   expect tab.texts(css(".layout-drawn")) == List.filled(2, "Your blocks Nothing sown yet")
   expect counts(tab, "#redraw") == [252, 243, 5, 0]
   tab.click("Undo")
