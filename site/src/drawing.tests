@@ -175,6 +175,20 @@ test "an empty field, or one with a single block, has no clear winner" {
   expect tab.texts(css(".verdict")) == ["No clear winner It takes four blocks to name a winner."]
 }
 
+test "after Clear, all 32 plots have outlines that don't touch" {
+  set_time_limit(120s)
+  (width, height) = each((1280, 800), (390, 800))
+  tab = open_pad()
+  tab.resize(width, height)
+  tab.click("Clear")
+  expect tab.count(css(".outline")) == 32 and tab.count(css(".rail")) == 0
+  boxes = tab.bounding_boxes(css(".outline"))
+  for cell, box in boxes {
+    if cell % 8 < 7 { expect box.x + box.width + 3.0 < boxes[cell + 1].x }
+    if cell < 24 { expect box.y + box.height + 3.0 < boxes[cell + 8].y }
+  }
+}
+
 test "columns do worse than rows, and drawing along the streak matches the surveyor" {
   set_time_limit(120s)
   tab = open_pad()
