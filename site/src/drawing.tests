@@ -189,6 +189,26 @@ test "after Clear, all 32 plots have outlines that don't touch" {
   }
 }
 
+test "whatever she has drawn, each plot that she can tap is sown or outlined, and never both" {
+  set_time_limit(180s)
+  tab = open_pad()
+  var rng = random.new(2)
+  for chapter in ["redraw", "workshop"] {
+    tab.click(css("#{chapter} .layout-drawn .title"))
+    for _ in 0..4 {
+      start = rng.below(4) * 8 + rng.below(5)
+      drag_over(tab, [start, start + 2 + rng.below(2)])
+      marks = tab.bounding_boxes(css(".plot, .outline"))
+      for spot in tab.bounding_boxes(css(".pad button")) {
+        inside = marks.filter(mark => mark.overlaps(spot))
+        expect inside.size == 1 and 0.8 * spot.width < inside[0].width < spot.width
+      }
+    }
+  }
+
+  expect tab.count(css(".plot")) < 32
+}
+
 test "columns do worse than rows, and drawing along the streak matches the surveyor" {
   set_time_limit(120s)
   tab = open_pad()
