@@ -56,7 +56,7 @@ The proofs are about calls that return. Some indexes and sums are only checked a
 
 ## What the brief left open
 
-- Plots outside any block lie fallow, and the trial goes on with the complete blocks. With none, her score says "Nothing sown yet".
+- Plots outside any block lie fallow, each with a thin outline, and the trial goes on with the complete blocks. With none, her score says "Nothing sown yet".
 - A new block replaces every block that it overlaps. Undo brings them back.
 - The first field was chosen to make each chapter's point for the wheats as they start, and the story admits that it's an awkward one. The other 499 weren't chosen. The orchard's two chapters open on the first field that fools her pattern.
 - Until the chapter on noise, a trial is scored only by which wheat is on top. A tie counts as the best wheat not being on top.

@@ -92,13 +92,14 @@ pub view DrawingPad() {
       <button
         id="cell-{cell}"
         class="plain"
-        class.fallow={drawing.current.blocking.block_at(cell) is none}
         aria-label={label_of(cell)}
         aria-pressed={drawing.current.draft.has(cell)}
         tabindex={if cell == @cursor { 0 } else { -1 }}
         on.focus={@cursor = cell}
         on.click={if event.click_count == 0 { drawing.pick(cell) }}
-      ></button>
+      >
+        if drawing.current.blocking.block_at(cell) is none { <span class="outline"></span> }
+      </button>
     }
   </div>
 }
