@@ -61,10 +61,11 @@ The proofs are about calls that return. Some indexes and sums are only checked a
 - The first field was chosen to make each chapter's point for the wheats as they start, and the story admits that it's an awkward one. The other 499 weren't chosen. The orchard's two chapters open on the first field that fools her pattern.
 - Until the chapter on noise, a trial is scored only by which wheat is on top. A tie counts as the best wheat not being on top.
 - The fields and the best wheat are the same on every visit, and a reload starts the story over.
+- Where she can draw, T takes the focus to Undo among the drawing tools, and P takes it back to the plot that she left. Her blocks, her draft and the chapter stay as they were. In the last chapter the tools float over the page while they have the focus. A touch screen names the keys only once one is used.
 - Her blocks, and nothing else, are saved in the browser and shared by its tabs. Undo goes back no further than a reload, or another tab's change. There's no Redo.
 
 ## The code
 
 site/src/rules has no vars or views, and holds every claim. The layouts' lemmas are in its folder proofs. reader.stet and drawing.stet have the state, and site/src/views draws it.
 
-Of Stet's parts, it uses the look, extra/sortable, extra/data_table, extra/undo, icons and tooltips. It leaves two that might have fit. widgets/tabs shows one panel at a time, and rival layouts' scores have to be seen together. extra/sortable/dragging waits for a finger to rest and then carries one thing, while drawing a block has to start at once and gather several.
+Of Stet's parts, it uses the look, extra/sortable, extra/data_table, extra/undo, icons, shortcuts and tooltips. It leaves two that might have fit. widgets/tabs shows one panel at a time, and rival layouts' scores have to be seen together. extra/sortable/dragging waits for a finger to rest and then carries one thing, while drawing a block has to start at once and gather several.

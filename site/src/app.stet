@@ -4,10 +4,11 @@ import ./views/chapters { Chapters }
 import ./views/cover { Cover }
 import ./views/ending { Ending }
 import ./views/first_trial { FirstTrial }
+import ./views/redraw
 import ./views/stage { Stage }
 
 view Page() {
-  <main>
+  <main on.keydown={redraw.jump(event)}>
     <Cover/>
     <div id="trials" class="scrolly">
       <Stage/>

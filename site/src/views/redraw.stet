@@ -1,5 +1,6 @@
 // The words and tools of the chapter in which the reader draws her own blocks.
 import icons { Icon }
+import widgets/shortcuts { Command, KeyCaps }
 import ../drawing
 import ../reader
 import ../rules/blocks { Blocking }
@@ -7,14 +8,42 @@ import ../rules/sketch { Sketch }
 import ../rules/story { Chapter, Layout }
 import ../rules/wheat { wheat_count }
 
+// She can draw in the last chapter too, so that one stays if it has her blocks on the stage.
+fn show_her_blocks() {
+  if reader.layout != :drawn { reader.show_layout(:redraw, :drawn) }
+}
+
 fn start_from(blocking: Blocking) {
   drawing.start_from(blocking)
-  reader.show_layout(:redraw, :drawn)
+  show_her_blocks()
 }
 
 fn undo() {
+  if not drawing.can_undo { return }
   drawing.undo_step()
-  reader.show_layout(:redraw, :drawn)
+  show_her_blocks()
+}
+
+type Place = tools | plots
+
+const jumps = [
+  Command { id: Place.tools, label: "Go to the drawing tools", keys: "t" },
+  Command { id: Place.plots, label: "Go to the plots", keys: "p" },
+]
+
+var listener = shortcuts.Listener()
+
+// Moves the focus between the plots and the tools, which are most of the story apart by Tab.
+pub fn jump(event: KeyEvent) {
+  if reader.chapter != :redraw and reader.layout != :drawn { return }
+  place = @listener.press(event, jumps) else return
+  match place {
+    :tools => Window.focus("undo")
+    :plots => {
+      show_her_blocks()
+      Window.focus_match(".pad [tabindex='0']", 0)
+    }
+  }
 }
 
 fn right_winners(layout: Layout) -> Int {
@@ -26,20 +55,40 @@ fn right_winners(layout: Layout) -> Int {
 pub view Redraw() {
   live shortfall = right_winners(:surveyed) - right_winners(:drawn)
 
+  // Scrolling to the tools would turn the last chapter back, so there they float over it while they
+  // have the focus. A click is kept from moving the focus, or they'd jump from under it.
+  live is_on_call = reader.chapter == :workshop and reader.layout == :drawn
+
   <p>
     "Drag across four neighboring plots, or tap them, to fence a new block. Keep wet with wet and "
     "dry with dry. Can you match our surveyor?"
   </p>
-  <div class="row tools">
+  <div class="keys muted">
+    <div><KeyCaps keys="p"/> " goes to the plots, and " <KeyCaps keys="t"/> " to these tools."</div>
+    <div>
+      "Arrows move, "
+      <KeyCaps keys="space"/>
+      " picks, and "
+      <KeyCaps keys="escape"/>
+      " drops the picks."
+    </div>
+  </div>
+  <div
+    class="row tools"
+    class.on-call={@is_on_call}
+    on.mousedown={if @is_on_call { event.prevent_default() }}
+  >
     <button class="small" on.click={start_from(blocks.squares)}>"Squares"</button>
     <button class="small" on.click={start_from(blocks.north_south)}>"Columns"</button>
     <button class="small" on.click={start_from(blocks.east_west)}>"Rows"</button>
     <button class="small ghost end" on.click={start_from(Blocking())}>"Clear"</button>
+    // A button that's really disabled would lose the focus on the last step back.
     <button
+      id="undo"
       class="small ghost icon"
       aria-label="Undo"
       data-tip="Undo"
-      disabled={not drawing.can_undo}
+      aria-disabled={not drawing.can_undo}
       on.click={undo()}
     >
       <Icon name={icons.undo_2}/>

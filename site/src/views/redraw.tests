@@ -1,8 +1,11 @@
-import test_tabs { BrowserTab, css, wait }
+import test_tabs { BrowserTab, css, open_blank_tab, wait }
 import ../rules/story { Chapter }
-import ../steps { caption, counts, go_to, open_story, shows_block, sown }
+import ../steps { caption, counts, go_to, harvest_and_name, open_story, shows_block, sown }
 
 with test_tabs
+
+// Its label would match its tooltip too, which shows while it has the focus.
+const undo_button = css("[aria-label=Undo]")
 
 fn press_all(tab: BrowserTab, keys: Str) {
   for key in keys.words() { tab.press(key) }
@@ -24,7 +27,7 @@ test "by the keyboard alone, she fences a block, undoes it and goes back to the 
       press_all(tab, "tab tab tab tab space right space right space right space")
       expect shows_block(tab, [0, 1, 2, 3])
       press_all(tab, "t")
-      expect tab.is_focused("Undo")
+      expect tab.is_focused(undo_button)
       press_all(tab, "enter p")
       expect tab.is_focused(css("#cell-3"))
     },
@@ -61,7 +64,7 @@ test "wherever she can draw, a key goes to the tools and a key comes back, and n
         () => is_staged(tab, chapter.title),
         () => {
           press_all(tab, "t")
-          expect tab.is_focused("Undo") and can_see_focus(tab, height)
+          expect tab.is_focused(undo_button) and can_see_focus(tab, height)
           press_all(tab, "p")
           expect tab.is_focused(css("#cell-10")) and can_see_focus(tab, height)
           expect tab.count(css(".pad [aria-pressed=true]")) == 2
@@ -75,4 +78,44 @@ test "wherever she can draw, a key goes to the tools and a key comes back, and n
       expect (caption(tab), sown(tab)) == before
     }
   }
+}
+
+test "the keys work only where she can draw, and P brings her blocks back on the stage" {
+  set_time_limit(120s)
+  tab = open_story()
+  tab.press_in("Go to Compare neighbors", "enter")
+  press_all(tab, "t p")
+  expect is_staged(tab, "Compare neighbors") and tab.count(css("nav :focus")) == 1
+  go_to(tab, :redraw)
+  tab.click(css("#redraw .layout-surveyed .title"))
+  press_all(tab, "t enter ctrl+p")
+  expect caption(tab) == "Field 1 of 500 · Our surveyor's blocks" and tab.is_focused(undo_button)
+  press_all(tab, "p")
+  expect caption(tab) == "Field 1 of 500 · Your blocks" and tab.is_focused(css("#cell-0"))
+}
+
+test "the tools that float over the last chapter can be clicked too" {
+  set_time_limit(120s)
+  tab = open_story()
+  tab.click(css("#workshop .layout-drawn .title"))
+  press_all(tab, "t")
+  tab.click("Rows")
+  expect shows_block(tab, [0, 1, 2, 3]) and is_staged(tab, "Now you be the ground")
+}
+
+test "the chapter names the keys, but on a phone only once a key is pressed" {
+  set_time_limit(120s)
+  tab = open_blank_tab()
+  is_phone = each(false, true)
+  if is_phone { tab.add_touch_screen() }
+  tab.visit("/")
+  tab.set_reduced_motion(true)
+  tab.resize(390, 800)
+  harvest_and_name(tab, "Amber")
+  go_to(tab, :redraw)
+  expect tab.is_visible(css("#redraw .keys")) != is_phone
+  press_all(tab, "tab")
+  expect tab.texts(css("#redraw .keys")) == [
+    "P goes to the plots, and T to these tools. Arrows move, Space picks, and Esc drops the picks.",
+  ]
 }
