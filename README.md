@@ -27,7 +27,8 @@ It's written in Stet and needs no server. Stet's pages are experimental, and thi
 **The verdict uses only harvested yields, and there's no clear winner when differences are within the estimated noise.**
 - A winner needs four plots of each wheat, so four blocks. With fewer, the page says so and draws no band of noise, and the trial scores as unclear. The chapters that go by face value name the wheat on top all the same.
 - Proved: the noise, the verdict and its words depend only on the yields, and on whether they grew in blocks. A harvest counts as blocked exactly when it was sown in blocks.
-- Checked by the compiler: package.stet stops the verdict, its words and the layouts from calling the code that knows the soil, the true yields or which wheat is best. It can't limit who reads a constant, so none of those is one. The view that draws the verdict could still reach them through reader.stet.
+- Checked by the compiler: the verdict, its words, its view and the chart are in site/src/office. package.stet lets that folder import nothing from the rest of the page, and read nothing from the browser, so they know only what they're handed. It also stops the layouts from calling the code that knows the soil, the true yields or which wheat is best. It can't limit who reads a constant, so none of those is one.
+- Only tested: that the stage hands them just the harvest on its plots, and whether the chapter goes by face value. That's read back in each chapter, and at each setting of each dial.
 - Proved: the headline says that a wheat wins exactly when it leads every other by more than the noise, and otherwise says "No clear winner". No wheat wins on a tie, or with fewer than four plots. The earlier chapters' headline names the wheat that's on top, or a tie.
 - Proved: the total at which the band of noise starts is the second highest, and a wheat passes that by more than the noise exactly when it wins.
 - Only tested: the size of the noise, which is the least significant difference at 5%. The proofs would hold for any size. It's compared with a textbook analysis of variance, for four to eight plots of each wheat, with Student's t worked out afresh. Among equal wheats that are shuffled over a full field, it lets a winner through in under 5% of trials. Four blocks can do worse: on the strongest orchard, at an edge of 1, they name a wrong winner in 19 trials of 500.
@@ -66,6 +67,6 @@ The proofs are about calls that return. Some indexes and sums are only checked a
 
 ## The code
 
-site/src/rules has no vars or views, and holds every claim. The layouts' lemmas are in its folder proofs. reader.stet and drawing.stet have the state, and site/src/views draws it.
+site/src/office has all that's concluded from a harvest, from the verdict's claims to its chart. It can't open the page, so its views are tested in views/stage.tests. site/src/rules has the other rules and claims, and no vars or views. The layouts' lemmas are in its folder proofs. reader.stet and drawing.stet have the state, and site/src/views draws it.
 
 Of Stet's parts, it uses the look, extra/sortable, extra/data_table, extra/undo, icons, shortcuts and tooltips. It leaves two that might have fit. widgets/tabs shows one panel at a time, and rival layouts' scores have to be seen together. extra/sortable/dragging waits for a finger to rest and then carries one thing, while drawing a block has to start at once and gather several.

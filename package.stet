@@ -4,8 +4,8 @@ stet 56 sha384:658c0ceddce032c2ec93ad0d6c2df790ca35b82e3f3ce2910de0543e517042ed5
 limits site
   may connect to self
 
-  // The verdict, its wording and the layouts are on none of these lines, so they can't call
-  // anything that knows the soil or the true yields.
+  // The layouts are on none of these lines, so they can't call anything that knows the soil or the
+  // true yields.
   only site/src/rules/study, site/src/views/soil_map may use site/src/rules/soil.stet
   only site/src/rules/study, site/src/rules/tally, site/src/views/chapters, site/src/views/reveal, site/src/views/workshop may use site/src/rules/crop.stet
   only site/src/rules/tally, site/src/reader, site/src/views/redraw, site/src/views/scoreboard, site/src/views/stage may use site/src/rules/study.stet
@@ -16,3 +16,8 @@ limits site
   only site/src/reader may use site/src/rules/study.survey
 
 ui site/
+
+// The verdict, its words, its view and the chart. This folder can import nothing from the rest of
+// the page and can use no port, so it can't reach the soil, or even name a type that holds it.
+folder site/src/office restricted
+  may use Views

@@ -18,10 +18,10 @@
 
 body { background: var(--paper) }
 
-.wheat-amber { --wheat: #e9a319; --on-wheat: var(--ink) }
-.wheat-bluejay { --wheat: #3672c9; --on-wheat: white }
-.wheat-cricket { --wheat: #23835a; --on-wheat: white }
-.wheat-damson { --wheat: #a4489f; --on-wheat: white }
+.wheat-amber { --letter: "A"; --wheat: #e9a319; --on-wheat: var(--ink) }
+.wheat-bluejay { --letter: "B"; --wheat: #3672c9; --on-wheat: white }
+.wheat-cricket { --letter: "C"; --wheat: #23835a; --on-wheat: white }
+.wheat-damson { --letter: "D"; --wheat: #a4489f; --on-wheat: white }
 
 @keyframes fade-in { from { opacity: 0 } }
 @keyframes wipe-in { from { clip-path: inset(0 100% 0 0) } to { clip-path: inset(0) } }

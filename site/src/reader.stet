@@ -1,4 +1,5 @@
 // What the reader has done so far.
+import office/wheat { Wheat }
 import ./drawing
 import ./rules/blocks
 import ./rules/crop { Edge }
@@ -7,7 +8,6 @@ import ./rules/planting { Cut, Pattern }
 import ./rules/soil { Ground }
 import ./rules/story { Chapter, Land, Layout }
 import ./rules/study { Design, Study, field_count }
-import ./rules/wheat { Wheat }
 
 pub var own = Opening()
 pub var cut = Cut.sixteenths

@@ -1,6 +1,6 @@
 // Blocks are groups of neighboring plots, with room for one plot of each wheat.
+import office/wheat { wheat_count }
 import ./grid { Cell, are_neighbors }
-import ./wheat { wheat_count }
 
 // Whether a cell can be added to a group, and leave it in one piece.
 pub fn can_join(group: [Cell], cell: Cell) -> Bool {

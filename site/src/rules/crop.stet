@@ -1,9 +1,9 @@
 // What grows when a planting meets a field. This is the only place where the truth becomes a yield.
+import office/verdict { Harvest }
+import office/wheat { Wheat, wheat_count }
 import ./grid { Cell }
 import ./planting { Cut, Planting }
 import ./soil { Field }
-import ./verdict { Harvest }
-import ./wheat { Wheat, wheat_count }
 
 // This isn't a constant, since package.stet can only limit who calls a function.
 pub fn best() -> Wheat { :cricket }

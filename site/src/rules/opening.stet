@@ -1,6 +1,6 @@
 // The reader's own trial: she arranges, harvests and names a winner, in that order.
+import office/wheat { Wheat }
 import ./planting { Pattern }
-import ./wheat { Wheat }
 
 pub type Opening {
   pub readonly pattern: Pattern,

@@ -1,8 +1,8 @@
 // Which wheat goes where. Nothing here can see the soil.
 import random { Rng }
+import office/wheat { Wheat, wheat_count }
 import ./blocks { Block, Blocking }
 import ./grid { Cell, column_of, row_of }
-import ./wheat { Wheat, wheat_count }
 
 part proofs/planting
 

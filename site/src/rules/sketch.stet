@@ -1,7 +1,7 @@
 // Drawing blocks by hand. Plots are picked into a draft, and the fourth makes it a block.
+import office/wheat { wheat_count }
 import ./blocks { Block, Blocking, can_join }
 import ./grid { Cell }
-import ./wheat { wheat_count }
 
 pub type Sketch { pub readonly blocking: Blocking, pub readonly draft: List<Cell> }
   // A draft is always the start of a proper block.

@@ -1,8 +1,8 @@
 // The settings that the story is told with.
+import office/wheat { wheat_count }
 import ./planting { Cut }
 import ./soil { Ground }
 import ./study { Outcome }
-import ./wheat { wheat_count }
 
 // These were chosen so that the first field makes each chapter's point. The other 499 fields played
 // no part in the choice.

@@ -1,8 +1,8 @@
+import office/wheat { Wheat }
 import ./blocks { Blocking }
 import ./planting { Pattern }
 import ./soil { Field }
 import ./study { Design, Outcome, Study }
-import ./wheat { Wheat }
 import ./crop
 
 fn on_first_field(ground: Ground, design: Design) -> Outcome {

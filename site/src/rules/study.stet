@@ -1,11 +1,11 @@
 // A study tries layouts on hundreds of fields, and marks each trial against the truth.
 import random
+import office/verdict { Harvest }
+import office/wheat { Wheat }
 import ./blocks { Blocking }
 import ./crop { Edge }
 import ./planting { Cut, Pattern, Planting }
 import ./soil { Field, Ground }
-import ./verdict { Harvest }
-import ./wheat { Wheat }
 
 pub const field_count = 500
 

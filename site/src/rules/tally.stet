@@ -1,7 +1,7 @@
 // The outcomes of one layout's trials, sorted so that they can be drawn as a bar of dots.
+import office/verdict { Harvest }
 import ./crop
 import ./study { Outcome, outcome_of }
-import ./verdict { Harvest }
 
 // `outcomes` goes by field number. `order` has the field numbers, from best outcome to worst.
 pub type Tally { pub readonly outcomes: List<Outcome>, pub readonly order: List<Int> }

@@ -1,8 +1,8 @@
 // The words and buttons of the reader's own trial.
+import office/badge { WheatName }
+import office/figures { bushels }
+import office/wheat { Wheat }
 import ../reader
-import ../rules/figures { bushels }
-import ../rules/wheat { Wheat }
-import ./badge { WheatName }
 import ./reveal { Reveal }
 
 pub view FirstTrial() {

@@ -1,10 +1,10 @@
 // Each plot of a trial, with its wheat and its yield.
+import office/figures { bushels }
+import office/wheat { Wheat }
 import ../rules/fence { cell_size }
-import ../rules/figures { bushels }
 import ../rules/grid { Cell, column_of, row_of }
 import ../rules/planting { Planting }
 import ../rules/study { Trial }
-import ../rules/wheat { Wheat }
 
 // A block is known by where it lies, so that it stays put when another is removed.
 fn key_of(planted: Planting, replicate: Int) -> Int {

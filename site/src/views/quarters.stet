@@ -1,10 +1,10 @@
 // The reader's own field, in four big plots that she can drag into any order.
 import extra/sortable { Sortable }
+import office/badge { WheatName }
+import office/figures { bushels }
+import office/wheat { Wheat }
 import ../reader
-import ../rules/figures { bushels }
 import ../rules/planting { Pattern }
-import ../rules/wheat { Wheat }
-import ./badge { WheatName }
 
 fn rearrange(move: sortable.Move<Wheat>) {
   var wheats = copy reader.own.pattern.wheats

@@ -1,12 +1,12 @@
 // The words and tools of the chapter in which the reader draws her own blocks.
 import icons { Icon }
+import office/wheat { wheat_count }
 import widgets/shortcuts { Command, KeyCaps }
 import ../drawing
 import ../reader
 import ../rules/blocks { Blocking }
 import ../rules/sketch { Sketch }
 import ../rules/story { Chapter, Layout }
-import ../rules/wheat { wheat_count }
 
 // She can draw in the last chapter too, so that one stays if it has her blocks on the stage.
 fn show_her_blocks() {

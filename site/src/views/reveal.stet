@@ -1,13 +1,13 @@
 // What really happened in the reader's own trial.
 import fields
 import extra/data_table
+import office/badge { WheatName }
+import office/figures { bushels, signed_bushels }
+import office/wheat { Wheat }
 import ../reader
 import ../rules/crop
-import ../rules/figures { bushels, signed_bushels }
 import ../rules/story
 import ../rules/study { Trial }
-import ../rules/wheat { Wheat }
-import ./badge { WheatName }
 
 data Account { wheat: Wheat, worth: Int, soil: Int, luck: Int, harvested: Int }
 

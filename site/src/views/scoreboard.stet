@@ -1,6 +1,6 @@
 // How each of a chapter's layouts fared on the same fields, with a dot for every trial.
+import office/figures { percent }
 import ../reader
-import ../rules/figures { percent }
 import ../rules/story { Chapter, Layout }
 import ../rules/study { Outcome, field_count }
 import ../rules/tally { Tally, at_face_value }

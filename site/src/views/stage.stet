@@ -1,9 +1,9 @@
 // The stage stays in view while the story scrolls, and shows one trial.
 import icons { Icon }
+import office/findings { Verdict, YieldChart }
 import ../reader
 import ../rules/study { Trial, field_count }
 import ./drawing_pad { DrawingPad }
-import ./findings { Verdict, YieldChart }
 import ./plots { Fences, Plots }
 import ./quarters { Quarters }
 import ./soil_map { SoilKey, SoilMap }

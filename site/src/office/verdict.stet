@@ -1,5 +1,7 @@
-// What the office concludes from a harvest. This file imports neither the soil nor the wheats'
+// What the office concludes from a harvest. This folder can import neither the soil nor the wheats'
 // true yields, so a verdict can't depend on them.
+pub module
+
 import ./wheat { Wheat, wheat_count }
 
 // Each replicate has a yield for each wheat, in tenths of a bushel per acre.

@@ -1,4 +1,5 @@
 // The four varieties, as the testing office knows them. What they really yield is kept elsewhere.
+pub module
 
 pub const wheat_count = 4
 

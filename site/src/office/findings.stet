@@ -1,8 +1,10 @@
 // The yields of the trial that's on the stage, and what can be concluded from them.
-import ../rules/figures { Places, written }
-import ../rules/report { Report }
-import ../rules/verdict { Harvest }
-import ../rules/wheat { Wheat }
+pub module
+
+import ./figures { Places, written }
+import ./report { Report }
+import ./verdict { Harvest }
+import ./wheat { Wheat }
 import ./badge { WheatName }
 
 // The ends of the chart, in bushels per acre.

@@ -1,7 +1,7 @@
 .wheat-name { display: inline-flex; align-items: center; gap: .4em; font-weight: 600 }
 
 .wheat-name::before {
-  content: attr(data-letter) / "";
+  content: var(--letter) / "";
   flex: none;
   width: 1.7em;
   border-radius: 50%;

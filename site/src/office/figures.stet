@@ -1,4 +1,5 @@
 // How numbers are written on the page.
+pub module
 
 pub fn bushels(tenths: Int) -> Text { written(tenths, 1) }
 

@@ -1,4 +1,6 @@
 // Puts a verdict into words. Like the verdict itself, this sees only the harvest.
+pub module
+
 import ./figures { Places, average, written }
 import ./verdict { Harvest }
 import ./wheat { Wheat }
