@@ -69,4 +69,4 @@ The proofs are about calls that return. Some indexes and sums are only checked a
 
 site/src/office has all that's concluded from a harvest, from the verdict's claims to its chart. It can't open the page, so its views are tested in views/stage.tests. site/src/rules has the other rules and claims, and no vars or views. The layouts' lemmas are in its folder proofs. reader.stet and drawing.stet have the state, and site/src/views draws it.
 
-Of Stet's parts, it uses the look, extra/sortable, extra/data_table, extra/undo, icons, shortcuts and tooltips. It leaves two that might have fit. widgets/tabs shows one panel at a time, and rival layouts' scores have to be seen together. extra/sortable/dragging waits for a finger to rest and then carries one thing, while drawing a block has to start at once and gather several.
+Of Stet's parts, it uses the look, extra/sortable, extra/data_table, extra/undo, icons, shortcuts and tooltips. It leaves two that might have fit. widgets/tabs shows one panel at a time, and rival layouts' scores have to be seen together. extra/sortable/dragging waits for a finger to rest and then carries one thing, while drawing a block has to start at once and gather several. The keys are named in plain `<kbd>` tags, since the shortcuts' KeyCaps asks the browser which platform it's on, and these keys are the same on all.

@@ -1,7 +1,7 @@
 // The words and tools of the chapter in which the reader draws her own blocks.
 import icons { Icon }
 import office/wheat { wheat_count }
-import widgets/shortcuts { Command, KeyCaps }
+import widgets/shortcuts { Command }
 import ../drawing
 import ../reader
 import ../rules/blocks { Blocking }
@@ -64,13 +64,9 @@ pub view Redraw() {
     "dry with dry. Can you match our surveyor?"
   </p>
   <div class="keys muted">
-    <div><KeyCaps keys="p"/> " goes to the plots, and " <KeyCaps keys="t"/> " to these tools."</div>
+    <div><kbd>"P"</kbd> " goes to the plots, and " <kbd>"T"</kbd> " to these tools."</div>
     <div>
-      "Arrows move, "
-      <KeyCaps keys="space"/>
-      " picks, and "
-      <KeyCaps keys="escape"/>
-      " drops the picks."
+      "Arrows move, " <kbd>"Space"</kbd> " picks, and " <kbd>"Esc"</kbd> " drops the picks."
     </div>
   </div>
   <div
