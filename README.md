@@ -31,12 +31,12 @@ It's written in Stet and needs no server. Stet's pages are experimental, and thi
 - Only tested: that the stage hands them just the harvest on its plots, and whether the chapter goes by face value. That's read back in each chapter, and at each setting of each dial.
 - Proved: the headline says that a wheat wins exactly when it leads every other by more than the noise, and otherwise says "No clear winner". No wheat wins on a tie, or with fewer than four plots. The earlier chapters' headline names the wheat that's on top, or a tie.
 - Proved: the total at which the band of noise starts is the second highest, and a wheat passes that by more than the noise exactly when it wins.
-- Only tested: the size of the noise, which is the least significant difference at 5%. The proofs would hold for any size. It's compared with a textbook analysis of variance, for four to eight plots of each wheat, with Student's t worked out afresh. Among equal wheats that are shuffled over a full field, it lets a winner through in under 5% of trials. Four blocks can do worse: on the strongest orchard, at an edge of 1, they name a wrong winner in 19 trials of 500.
+- Only tested: the size of the noise, which is the least significant difference at 5%. The proofs would hold for any size. It's compared with a textbook analysis of variance, for four to eight plots of each wheat, with Student's t worked out afresh. Among equal wheats that are shuffled over a full field, it lets a winner through in under 5% of trials. Four blocks can still be fooled: on the strongest orchard, at an edge of 1, four squares name a wrong winner in 19 trials of 500.
 
 **The stated lead is the difference of the printed averages, and the figures never contradict the words.**
 - Figures have one decimal place. If that wouldn't show the lead above zero and on its true side of any stated noise, the four averages, the lead and the noise all take two, or three if need be. A lead that equals the noise takes two, and the noise is printed as the same figure. Rounding never decides a verdict.
-- Proved: an average is rounded to the nearest, and the lead is the difference of the top two once they're rounded. With up to eight plots of each wheat, which is all that the field holds, that lead is above zero, and is over, under or level with the rounded noise just as the true lead is.
-- Only tested: that no more places are used than are needed, and that the sentence and the chart write out those numbers.
+- Proved: an average is rounded to the nearest, and the lead is the difference of the top two once they're rounded. With up to eight plots of each wheat, which is all that the field holds, that lead is above zero, and is over, under or level with the printed noise just as the true lead is.
+- Only tested: how many places are chosen, and that the sentence and the chart write out those numbers with the right words.
 
 **A trial is scored against the truly best wheat.**
 - Proved: the best wheat has the highest true yield. A trial is marked right exactly when that wheat wins, and wrong exactly when another does. With no winner, it leans right exactly when the best wheat is on top. At face value, it's right exactly when the best wheat is on top.
@@ -45,7 +45,7 @@ It's written in Stet and needs no server. Stet's pages are experimental, and thi
 
 **Drawing a block costs her only the blocks that she draws on.**
 - Proved: a plot that's picked joins the draft if it touches it, and otherwise starts a new one. Picking one that's in the draft drops it and those after it. A drag adds the plots that can join, and passes over the rest. The fourth plot makes a block, which replaces just the blocks that it overlaps, and no other pick changes a block.
-- Only tested: how pointers and keys become picks, Undo, saving, and the count of fallow plots.
+- Only tested: how pointers and keys become picks, Undo, saving, the keys that move the focus, and the count and outlines of fallow plots.
 
 **The reader names a winner before the soil is revealed.**
 - Proved: her trial starts with the soil hidden, and allows it to show exactly when she has harvested and then named a wheat. Arranging, harvesting and naming each change nothing else. She can't rearrange after the harvest, or change her pick.
