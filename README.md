@@ -2,7 +2,7 @@
 
 A scrolling story in which a variety testing office shows growers why it plants so many little plots.
 
-Drag four wheats around a field, harvest them and name a winner. Only then do you see the soil, and the rest of the story. Scroll on, and the field gains repeated plots, random placement and blocks. Each layout is tried on 500 fields, with a dot for each trial that you can click to see it. Then fence your own blocks along a wet streak, by dragging, tapping, or with the arrow keys and Space, and try to match the office's surveyor. In the last chapter you make up the ground.
+Drag four wheats around a field, harvest them and name a winner. Only then do you see the soil, and the rest of the story. Scroll on, and the field gains repeated plots, random placement and blocks. Each layout is tried on 500 fields, with a dot for each trial that you can click to see it. Then fence your own blocks along a wet streak, by dragging, tapping, or with the arrow keys and Space, and try to match the office's surveyor. Pool up to five fields into one report, with stars on the wheats that are still in the running. In the last chapter you make up the ground, and try to fool each layout.
 
 It's written in Stet and needs no server. Stet's pages are experimental, and this one has only been tried in Chromium.
 
@@ -33,8 +33,14 @@ It's written in Stet and needs no server. Stet's pages are experimental, and thi
 - Proved: the total at which the band of noise starts is the second highest, and a wheat passes that by more than the noise exactly when it wins.
 - Only tested: the size of the noise, which is the least significant difference at 5%. The proofs would hold for any size. It's compared with a textbook analysis of variance, for four to eight plots of each wheat, with Student's t worked out afresh. Among equal wheats that are shuffled over a full field, it lets a winner through in under 5% of trials. Four blocks can still be fooled: on the strongest orchard, at an edge of 1, four squares name a wrong winner in 19 trials of 500.
 
-**The stated lead is the difference of the printed averages, and the figures never contradict the words.**
-- Figures have one decimal place. If that wouldn't show the lead above zero and on its true side of any stated noise, the four averages, the lead and the noise all take two, or three if need be. A lead that equals the noise takes two, and the noise is printed as the same figure. Rounding never decides a verdict.
+**Wherever there's a noise, a wheat is starred exactly when no other leads it by more than that. It wins exactly when it alone is starred.**
+- With no clear winner, the verdict names the starred wheats as still in the running. At face value, or below four blocks, there are no stars and no such sentence.
+
+**A report uses each harvested plot of its own fields once, and nothing else. Competing layouts get the same fields.**
+- In "One field is not enough", a report has one to five fields, and is judged as one trial of all their blocks. There are always 500 reports. Report 7 has field 7 and those that follow, and field 1 follows field 500. Every other chapter goes by single fields.
+
+**Subtracting the printed figures never contradicts a star or the words.**
+- The stated lead is the difference of the printed averages. Figures take the fewest decimal places, three at most, that show any lead above zero and each wheat's gap to the top average on its true side of the noise, also after a tie. A gap that equals the noise takes at least two, and the noise is printed as the same figure. Each column of a report's table has its own places. Rounding never decides a verdict or a star.
 - Proved: an average is rounded to the nearest, and the lead is the difference of the top two once they're rounded. With up to eight plots of each wheat, which is all that the field holds, that lead is above zero, and is over, under or level with the printed noise just as the true lead is.
 - Only tested: how many places are chosen, and that the sentence and the chart write out those numbers with the right words.
 
@@ -63,6 +69,8 @@ The proofs are about calls that return. Some indexes and sums are only checked a
 - Until the chapter on noise, a trial is scored only by which wheat is on top. A tie counts as the best wheat not being on top.
 - The fields and the best wheat are the same on every visit, and a reload starts the story over.
 - Where she can draw, T takes the focus to Undo among the drawing tools, and P takes it back to the plot that she left. Her blocks, her draft and the chapter stay as they were. In the last chapter the tools float over the page while they have the focus. A touch screen names the keys only once one is used.
+- Below four blocks no lead is stated, so the averages keep one decimal place.
+- A report's first field is on the map until she picks another's heading. Another report, another number of fields or another chapter goes back to the first, and another layout doesn't.
 - Her blocks, and nothing else, are saved in the browser and shared by its tabs. Undo goes back no further than a reload, or another tab's change. There's no Redo.
 
 ## The code
