@@ -169,7 +169,7 @@ test "her own ground gives the same scores as the farm that it copies" {
   tab.type("Patches", "4")
   tab.type("Old orchard", "12")
   expect counts(tab, "#workshop .layout-tidy") == counts(tab, "#orchard")
-  expect caption(tab) == "Field 1 of 500 · Square blocks" and tab.count(css(".water")) == 0
+  expect caption(tab) == "Field 1 of 500 · 32 plots in a pattern" and tab.count(css(".water")) == 0
   tab.type("Old orchard", "0")
   tab.type("Wet streak", "13")
   expect counts(tab, "#workshop .layout-squares") == counts(tab, "#streak .layout-squares")
@@ -183,6 +183,6 @@ test "on even ground every layout finds a big edge, and the other chapters keep 
   tab.type("Patches", "0")
   tab.type("Old orchard", "0")
   tab.type("Cricket's edge", "10")
-  expect tab.texts(css("#workshop .rate b")) == ["100%", "100%", "100%", "100%"]
+  expect counts(tab, "#workshop").chunks(4).map(score => score[0]) == [500, 500, 500, 500]
   expect counts(tab, "#block") == before
 }

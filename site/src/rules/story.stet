@@ -54,11 +54,11 @@ pub fn Chapter.layouts(self) -> List<Layout> {
     :shuffle => [:shuffled, :tidy]
     :block | :streak => [:squares, :shuffled]
     :redraw => [:drawn, :surveyed]
-    :workshop => [:squares, :drawn, :shuffled, :tidy]
+    :workshop => [:tidy, :squares, :drawn, :shuffled]
   }
 }
 
 // The outcome whose share is a chapter's headline figure.
 pub fn Chapter.spotlight(self) -> Outcome {
-  if @land == :orchard { :wrong } else { :right }
+  if @land is :orchard | :made_up { :wrong } else { :right }
 }

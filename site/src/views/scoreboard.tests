@@ -34,7 +34,7 @@ test "each chapter scores all of its layouts on the same fields" {
   tab.type("Cricket's edge", "6")
   made_up = Ground { patches: 6, orchard: 9, streak: 5 }
   expect counts(tab, "#workshop")
-    == in_one_study(made_up, [squares, :blocked(blocks.east_west), :shuffled, tidy], edge: 6)
+    == in_one_study(made_up, [tidy, squares, :blocked(blocks.east_west), :shuffled], edge: 6)
 }
 
 test "on the stage, each of her rival layouts brings in the same grain from a field" {

@@ -178,6 +178,7 @@ test "the closest calls get three places, which still fit on a phone" {
   tab = open_story()
   tab.resize(360, 740)
   set_dials(tab, patches: 7, edge: 5)
+  tab.click(css("#workshop .layout-squares .title"))
   tab.click("Chart of yields")
   height = tab.bounding_box(css(".stage")).height
   for _ in 419..501 { tab.click("Previous field") }
@@ -228,6 +229,7 @@ test "a wet streak of 14 gets a verdict like any other" {
   set_time_limit(120s)
   tab = open_story()
   tab.type("Wet streak", "14")
+  tab.click(css("#workshop .layout-squares .title"))
   expect tab.texts(css(".average")) == ["56.3", "59.9", "61.1", "56.4"]
   expect tab.texts(css(".verdict"))
     == ["No clear winner Cricket leads by 1.2 bushels, within the noise of 6.0."]
@@ -256,6 +258,7 @@ test "in each chapter, and at each setting of each dial, the findings follow fro
     expect_findings_of_the_plots(tab, chapter)
   }
 
+  tab.click(css("#workshop .layout-squares .title"))
   dials = [
     ("Patches", 0, 15), ("Old orchard", 0, 15), ("Wet streak", 0, 15), ("Cricket's edge", 1, 10),
   ]

@@ -1,7 +1,24 @@
 import test_tabs { css, wait }
-import ../steps { go_to, open_story }
+import ../steps { caption, counts, go_to, open_story }
 
 with test_tabs
+
+test "the last chapter opens on the pattern being fooled, in view with the dials" {
+  set_time_limit(120s)
+  tab = open_story()
+  tab.resize(1280, 800)
+  go_to(tab, :workshop)
+  expect caption(tab) == "Field 1 of 500 · 32 plots in a pattern" and tab.is_visible("Fooled")
+  expect tab.texts(css(".average")) == ["68.4", "59.9", "64.1", "59.7"]
+  expect tab.texts(css("#workshop .title"))[..2]
+    == ["32 plots in a pattern 24% clear and wrong", "Square blocks 0% clear and wrong"]
+  expect tab.texts(css("#workshop .rate")).count(rate => rate.ends_with("clear and wrong")) == 4
+  expect counts(tab, "#workshop")[..8] == [118, 46, 215, 121, 147, 331, 22, 0]
+  for part in [".dials", "#workshop .layout-tidy"] {
+    box = tab.bounding_box(css(part))
+    expect 0.0 <= box.y <= 800.0 - box.height
+  }
+}
 
 test "a score that has scrolled behind the dials comes out when it gets the focus" {
   set_time_limit(120s)
