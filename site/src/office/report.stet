@@ -5,8 +5,9 @@ import ./figures { Places, average, written }
 import ./verdict { Harvest }
 import ./wheat { Wheat }
 
-// The averages that are shown with a report take its decimal places.
-pub data Report { headline: Text, reason: Text, places: Places = 1 }
+// The averages that are shown with a report take its decimal places. `margin` is the noise as it's
+// printed, in whole numbers of the last place.
+pub data Report { headline: Text, reason: Text, places: Places = 1, margin: Int? = none }
 
 pub fn of(harvest: Harvest) -> Report {
   claim every wheat: Wheat {
@@ -23,17 +24,30 @@ pub fn of(harvest: Harvest) -> Report {
     }
   }
 
+  // With up to five full fields, the printed lead is above zero. It's beyond the printed noise
+  // exactly when the leader wins.
+  claim every leader: Wheat {
+    if harvest.replicates.size <= 40
+        and harvest.is_on_top(leader)
+        and result.margin is some(margin)
+        and lead_of(harvest, leader, result.places) returns lead {
+      lead > 0 and (lead > margin) == harvest.is_clear_winner(leader)
+    }
+  }
+
   headline = if harvest.winner() is some(wheat) { "{wheat.title} wins" } else { "No clear winner" }
   noise = harvest.noise() else return Report { headline, reason: too_few }
-  leader = harvest.leader() else return Report { headline, reason: tie }
-  relation = if harvest.winner() is none { "within" } else { "beyond" }
-  lead = lead_of(harvest, leader, noise)
-  (gap, margin) = (written(lead.gap, lead.places), written(lead.margin, lead.places))
-  Report {
-    headline,
-    reason: "{leader.title} leads by {gap} bushels, {relation} the noise of {margin}.",
-    places: lead.places,
+  places = places_for(harvest, noise)
+  margin = margin_of(harvest, noise, places)
+  reason = if harvest.leader() is some(leader) {
+    relation = if harvest.winner() is none { "within" } else { "beyond" }
+    lead = written(lead_of(harvest, leader, places), places)
+    "{leader.title} leads by {lead} bushels, {relation} the noise of {written(margin, places)}."
+  } else {
+    tie
   }
+
+  Report { headline, reason, places, margin }
 }
 
 // If a harvest is ever made to carry more than its yields, the rest still has no say.
@@ -52,14 +66,20 @@ pub fn at_face_value(harvest: Harvest) -> Report {
 
   claim (result.headline == "A tie") == every wheat: Wheat { not harvest.is_on_top(wheat) }
 
-  leader = harvest.leader() else return Report { headline: "A tie", reason: tie }
+  claim every leader: Wheat {
+    if harvest.replicates.size <= 40
+        and harvest.is_on_top(leader)
+        and lead_of(harvest, leader, result.places) returns lead {
+      lead > 0
+    }
+  }
 
-  // With no noise to state, the lead only has to show above zero.
-  lead = lead_of(harvest, leader, 0)
+  leader = harvest.leader() else return Report { headline: "A tie", reason: tie }
+  places = places_for(harvest, none)
   Report {
     headline: "{leader.title} is on top",
-    reason: "It leads by {written(lead.gap, lead.places)} bushels.",
-    places: lead.places,
+    reason: "It leads by {written(lead_of(harvest, leader, places), places)} bushels.",
+    places,
   }
 }
 
@@ -71,20 +91,23 @@ pub fn average_of(harvest: Harvest, wheat: Wheat, places: Places) -> Int {
   average(harvest.total(wheat), harvest.repeats(), places)
 }
 
-// A lead and the noise as they're printed, in the same units.
-data Lead { gap: Int, margin: Int, places: Places }
+// What a grower gets by subtracting the average of this total from the top one, as they're printed.
+fn gap_to_top(harvest: Harvest, total: Int, places: Places) -> Int {
+  plots = harvest.repeats()
+  average(harvest.top_total(), plots, places) - average(total, plots, places)
+}
 
-fn lead_of(harvest: Harvest, leader: Wheat, noise: Size) -> Lead {
+fn lead_of(harvest: Harvest, leader: Wheat, places: Places) -> Int {
   proved require harvest.is_on_top(leader)
 
   // A grower who subtracts the top two averages gets the lead.
-  spec runner_up = average_of(harvest, leader, result.places) - result.gap
+  spec runner_up = average_of(harvest, leader, places) - result
   claim any other: Wheat {
-    other != leader and average_of(harvest, other, result.places) == runner_up
+    other != leader and average_of(harvest, other, places) == runner_up
   }
 
   claim every other: Wheat {
-    if other != leader and average_of(harvest, other, result.places) returns printed {
+    if other != leader and average_of(harvest, other, places) returns printed {
       printed <= runner_up
     }
   } by {
@@ -92,50 +115,45 @@ fn lead_of(harvest: Harvest, leader: Wheat, noise: Size) -> Lead {
       harvest.total(other),
       harvest.second_total(),
       harvest.repeats(),
-      result.places,
+      places,
     )
   }
 
-  // In any trial that fits on the field, the figures never contradict the words.
-  claim if 1 <= harvest.replicates.size <= 8 {
-    result.gap > 0
-      and (result.gap > result.margin) == every other: Wheat {
-        other == leader or harvest.total(leader) - harvest.total(other) > noise
-      }
-  }
+  gap_to_top(harvest, harvest.second_total(), places)
+}
 
-  Lead(harvest.total(leader), harvest.second_total(), harvest.repeats(), noise)
+// Rounding could part the noise from a gap that equals it, so then it's printed as that gap.
+fn margin_of(harvest: Harvest, noise: Size, places: Places) -> Int {
+  cutoff = harvest.top_total() - noise
+  if Wheat.all.any(wheat => harvest.total(wheat) == cutoff) {
+    gap_to_top(harvest, cutoff, places)
+  } else {
+    average(noise, harvest.repeats(), places)
+  }
+}
+
+// Whether these places show any lead above zero, and every gap on its true side of any noise.
+fn are_enough(harvest: Harvest, noise: Size?, places: Places) -> Bool {
+  if harvest.leader() is some(leader) and lead_of(harvest, leader, places) <= 0 { return false }
+  width = noise else return true
+  margin = margin_of(harvest, width, places)
+  Wheat.all.all(wheat => {
+    behind = harvest.top_total() - harvest.total(wheat)
+    gap = gap_to_top(harvest, harvest.total(wheat), places)
+    if behind == width { places >= 2 } else if behind > width { gap > margin } else { gap < margin }
+  })
 }
 
 // A close call gets more decimal places, so that the figures bear the words out.
-fn Lead.new(top: Int, second: Int, plots: Int, noise: Size) -> Lead {
-  claim result.gap == average(top, plots, result.places) - average(second, plots, result.places)
-  claim result.margin
-    == (if top - second == noise { result.gap } else { average(noise, plots, result.places) })
-  claim if top > second and 1 <= plots <= 8 {
-    result.gap > 0
-      and (result.gap > result.margin) == (top - second > noise)
-      and (result.gap < result.margin) == (top - second < noise)
-  } by {
-    cases plots
+fn places_for(harvest: Harvest, noise: Size?) -> Places {
+  // Three are enough for up to five full fields.
+  claim if 1 <= harvest.replicates.size <= 40 and are_enough(harvest, noise, result) returns shows {
+    shows
   }
 
-  if top - second == noise {
-    level = Lead.rounded(top, second, plots, noise, 2)
-    return Lead { ..level, margin: level.gap }
-  }
-
-  is_beyond = top - second > noise
   for places in 1..=2 {
-    lead = Lead.rounded(top, second, plots, noise, places)
-    is_true_side = if is_beyond { lead.gap > lead.margin } else { lead.gap < lead.margin }
-    if lead.gap > 0 and is_true_side { return lead }
+    if are_enough(harvest, noise, places) { return places }
   }
 
-  Lead.rounded(top, second, plots, noise, 3)
-}
-
-fn Lead.rounded(top: Int, second: Int, plots: Int, noise: Size, places: Places) -> Lead {
-  gap = average(top, plots, places) - average(second, plots, places)
-  Lead { gap, margin: average(noise, plots, places), places }
+  3
 }

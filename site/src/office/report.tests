@@ -53,22 +53,31 @@ fn with_point(digits: Int, places: Int) -> Text {
   "{digits / 10.pow(places)}.{(digits % 10.pow(places)).zero_pad(places)}"
 }
 
-// The figures that a report of a lead should have, worked out slowly from the rule in README.md.
+fn side_of(amount: Int, line: Int) -> Int { (amount - line).clamp(-1, 1) }
+
+// The figures that a report should have, worked out slowly from the rule in README.md.
 fn expect_figures(harvest: Harvest, said: Report, noise: Int?) {
   plots = harvest.replicates.size
   totals = [0, 1, 2, 3].map(at => harvest.replicates.sum(row => row[at]))
-  lead = totals.sorted()[3] - totals.sorted()[2]
-  for places in (if noise == lead { 2 } else { 1 })..=3 {
+  true_gaps = totals.map(total => totals.sorted()[3] - total)
+  has_lead = true_gaps.sorted()[1] > 0
+  level = true_gaps.find_where(gap => gap == noise)
+  for places in (if level is none { 1 } else { 2 })..=3 {
     averages = totals.map(total => divided(total, plots, places))
-    gap = averages.sorted()[3] - averages.sorted()[2]
-    if gap == 0 { continue }
+    gaps = averages.map(printed => averages.sorted()[3] - printed)
+    lead = gaps.sorted()[1]
+    if has_lead and lead == 0 { continue }
     if noise is some(width) {
-      margin = if width == lead { gap } else { divided(width, plots, places) }
-      if (lead > width and gap <= margin) or (lead < width and gap >= margin) { continue }
-      expect said.reason.ends_with("the noise of {with_point(margin, places)}.")
+      margin = if level is some(at) { gaps[at] } else { divided(width, plots, places) }
+      if gaps.map(gap => side_of(gap, margin)) != true_gaps.map(gap => side_of(gap, width)) {
+        continue
+      }
+
+      expect said.margin == margin
+      expect said.reason.ends_with("the noise of {with_point(margin, places)}.") == has_lead
     }
 
-    expect said.reason.contains("leads by {with_point(gap, places)} bushels")
+    expect said.reason.contains("leads by {with_point(lead, places)} bushels") == has_lead
     expect said.places == places
     expect Wheat.all.map(wheat => average_of(harvest, wheat, said.places)) == averages
     return
@@ -125,20 +134,59 @@ test "a wheat that's said to lead is given a lead above zero, however the averag
   if harvest.noise() is some(noise) { expect_figures(harvest, of(harvest), noise) }
 }
 
+// A harvest with these totals. Nearly all of its noise comes from the plots' own ups and downs.
+fn with_totals(totals: [Int], plots: Int, swing: Int = 0) -> Harvest {
+  replicates = List.filled_by(plots, row => {
+    ups = if row == 0 { swing } else if row == 1 { -swing } else { 0 }
+    totals.map(total => (total + row).floor_div(plots) + ups)
+  })
+
+  Harvest { replicates, is_blocked: false }
+}
+
+test "the figures bear out each wheat's gap, however near the noise, and after a tie too" {
+  set_time_limit(120s)
+  (plots, swing, top) = (each(4, 7, 8), each(31, 58), each(5000..5004))
+  noise = with_totals([top, top, top, top], plots, swing: swing).noise() else panic("there's one")
+  behind = [each(0, 1, noise), noise + each(-2..=2), noise + each(-1, 0, 1, 90)]
+  harvest =
+    with_totals([top - behind[2], top - behind[0], top, top - behind[1]], plots, swing: swing)
+  expect_figures(harvest, of(harvest), harvest.noise())
+}
+
+// The places, the lead and the noise that are printed for eight plots of each wheat.
+fn printed(totals: [Int], noise: Size) -> (Int, Int, Int) {
+  harvest = with_totals(totals, 8)
+  places = places_for(harvest, noise)
+  (places, gap_to_top(harvest, harvest.second_total(), places), margin_of(harvest, noise, places))
+}
+
 test "a call that's too close for two places gets three" {
-  // Over eight plots the averages are 60.7125 and 60.125, and the noise is 0.575.
-  expect Lead(4857, 4810, 8, 46) == Lead { gap: 588, margin: 575, places: 3 }
+  // The averages are 60.7125 and 60.125, and the noise is 0.575.
+  expect printed([4857, 4810, 4000, 4000], 46) == (3, 588, 575)
 }
 
 test "a lead that equals the noise takes two places, and the noise is the same figure" {
   // The lead and the noise are both 0.575, which by itself would round to 0.58.
-  expect Lead(4856, 4810, 8, 46) == Lead { gap: 57, margin: 57, places: 2 }
+  expect printed([4856, 4810, 4000, 4000], 46) == (2, 57, 57)
 }
 
-test "with no lead to state, the averages keep one place" {
-  tied = Harvest { replicates: List.filled(4, [7, 7, 1, 1]), is_blocked: true }
-  expect of(tied).places == 1 and at_face_value(tied).places == 1
+test "a gap that equals the noise takes three places if two would put another level with it" {
+  // Over 20 plots, totals of 12,000 and 11,999 both average 60.00.
+  harvest = with_totals([12_100, 12_000, 11_999, 11_000], 20)
+  expect places_for(harvest, 100) == 3 and margin_of(harvest, 100, 3) == 500
+}
 
+test "a tie keeps one place, unless a gap needs more" {
+  expect printed([4856, 4856, 4000, 4000], 46) == (1, 0, 6)
+  expect printed([4856, 4856, 4810, 4000], 46) == (2, 0, 57)
+
+  // With no noise at all, the tie itself is a gap that equals it.
+  tied = Harvest { replicates: List.filled(4, [7, 7, 1, 1]), is_blocked: true }
+  expect of(tied).places == 2 and at_face_value(tied).places == 1
+}
+
+test "below four blocks no lead is stated, so the averages keep one place" {
   few = Harvest { replicates: [[8, 7, 1, 1], [7, 7, 1, 1], [7, 7, 1, 1]], is_blocked: true }
   expect of(few).places == 1 and at_face_value(few).places == 2
 }

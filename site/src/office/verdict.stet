@@ -45,6 +45,13 @@ pub fn Harvest.leader(self) -> Wheat? {
   @ahead_by(0)
 }
 
+pub fn Harvest.top_total(self) -> Int {
+  claim any wheat: Wheat { @total(wheat) == result }
+  claim every wheat: Wheat { @total(wheat) <= result }
+
+  Wheat.all.map(wheat => @total(wheat)).sorted()[wheat_count - 1]
+}
+
 // The total that came second, which is the one that a winner has to clear.
 pub fn Harvest.second_total(self) -> Int {
   // Two wheats reach it, and no more than one passes it. So after a tie it's the top total.

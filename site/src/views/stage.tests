@@ -172,6 +172,26 @@ test "a close call gives the averages, the lead and the noise two places" {
   )
 }
 
+test "a wheat whose gap is near the noise, or equals it, gets two places too" {
+  set_time_limit(120s)
+  tab = open_story()
+  go_to(tab, :redraw)
+  for _ in 1..32 { tab.click("Next field") }
+
+  expect_findings(
+    tab,
+    ["54.49", "51.81", "59.84", "54.10"],
+    "No clear winner Cricket leads by 5.35 bushels, within the noise of 5.69.",
+  )
+  for _ in 32..38 { tab.click("Next field") }
+
+  expect_findings(
+    tab,
+    ["55.38", "51.08", "57.08", "55.60"],
+    "No clear winner Cricket leads by 1.48 bushels, within the noise of 6.00.",
+  )
+}
+
 // The totals are 5043, 4850, 5393 and 5090, and the noise is 302. Two places give 3.78 and 3.78.
 test "the closest calls get three places, which still fit on a phone" {
   set_time_limit(120s)
