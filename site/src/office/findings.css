@@ -1,7 +1,11 @@
-.verdict { display: flex; flex-wrap: wrap; align-items: baseline; column-gap: .8em; margin: 0 }
-.verdict b { font: 700 1.5em / 1.2 var(--font-heading) }
+.verdict { display: flex; align-items: center; column-gap: .8em; margin: 0 }
+.verdict b { flex: none; font: 700 1.5em / 1.2 var(--font-heading) }
 
-.chart { --names: 6.6em; --averages: 3.6em; position: relative; padding-bottom: 1.3em }
+/* The second sentence and the key come and go, so they keep their room, or the field would jump. */
+.reasons { display: grid; align-content: center; min-height: 2.6em; line-height: 1.25 }
+.star-key { min-height: 1.4em; margin: 0; color: var(--muted-foreground); font-size: min(.82em, 2.9cqw); line-height: 1.3 }
+
+.chart { --names: 6.6em; --averages: 4.1em; position: relative; padding-bottom: 1.3em }
 .scale { position: absolute; inset: 0 var(--averages) 0 var(--names) }
 .heading, .tick, .noise { color: var(--muted-foreground); font-size: .82em }
 .heading { text-align: right }
@@ -27,10 +31,11 @@
 .track i { position: absolute; translate: -50% -50%; background: var(--wheat); transition: left .6s }
 .grain { width: .62em; height: .62em; border-radius: 50%; opacity: .6 }
 .mean { width: 4px; height: 1.5em; border-radius: 2px; box-shadow: 0 0 0 1px var(--panel) }
-.average { font-variant-numeric: tabular-nums; text-align: right }
+.average { padding-right: .5em; font-variant-numeric: tabular-nums; text-align: right; white-space: nowrap }
+.star { display: inline-block; width: .5em; margin-right: -.5em; text-align: center }
 
 /* A verdict that only sometimes wrapped would make the field jump. */
 @media (max-width: 1180px), (max-height: 690px) {
-  .verdict { flex-direction: column }
-  .verdict span { font-size: min(1em, 3vw) }
+  .verdict { flex-direction: column; align-items: start }
+  .reasons { align-content: start; font-size: min(1em, 3.3cqw) }
 }

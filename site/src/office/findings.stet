@@ -1,7 +1,7 @@
 // The yields of the trial that's on the stage, and what can be concluded from them.
 pub module
 
-import ./figures { Places, written }
+import ./figures { written }
 import ./report { Report }
 import ./verdict { Harvest }
 import ./wheat { Wheat }
@@ -37,12 +37,19 @@ fn report_on(harvest: Harvest, has_verdict: Bool) -> Report {
 pub view Verdict(harvest: Harvest, has_verdict: Bool) {
   live said = report_on(harvest, has_verdict)
 
-  <p class="verdict" role="status"><b>{@said.headline}</b>" "<span>{@said.reason}</span></p>
+  <p class="verdict" role="status">
+    <b>{@said.headline}</b>
+    " "
+    <span class="reasons">
+      <span>{@said.reason}</span>
+      if @said.running is some(running) { " " <span>{running}</span> }
+    </span>
+  </p>
 }
 
 pub view YieldChart(harvest: Harvest, has_verdict: Bool) {
   live axis = Axis(harvest)
-  live places = report_on(harvest, has_verdict).places
+  live said = report_on(harvest, has_verdict)
 
   <div class="chart">
     <div class="scale" aria-hidden="true">
@@ -57,12 +64,15 @@ pub view YieldChart(harvest: Harvest, has_verdict: Bool) {
     </div>
     <div class="heading">"Average"</div>
     for wheat in Wheat.all key wheat {
-      <Lane harvest={harvest} wheat={wheat} axis={@axis} places={@places}/>
+      <Lane harvest={harvest} wheat={wheat} axis={@axis} said={@said}/>
     }
   </div>
+  <p class="star-key">
+    if @said.margin is some(margin) { "{star_key} of {written(margin, @said.places)}." }
+  </p>
 }
 
-view Lane(harvest: Harvest, wheat: Wheat, axis: Axis, places: Places) {
+view Lane(harvest: Harvest, wheat: Wheat, axis: Axis, said: Report) {
   <div class="lane wheat-{wheat.name}">
     <WheatName wheat={wheat}/>
     if harvest.repeats() > 0 {
@@ -73,9 +83,20 @@ view Lane(harvest: Harvest, wheat: Wheat, axis: Axis, places: Places) {
         }
         <i class="mean" style.left="{axis.percent(harvest.in_bushels(total))}%"></i>
       </div>
-      <b class="average">{written(report.average_of(harvest, wheat, places), places)}</b>
+      <Average harvest={harvest} wheat={wheat} said={said}/>
     }
   </div>
+}
+
+const star_key = "* Still in the running: no wheat leads it by more than the noise"
+
+view Average(harvest: Harvest, wheat: Wheat, said: Report) {
+  <b class="average">
+    {written(report.average_of(harvest, wheat, said.places), said.places)}
+    if said.stars.has(wheat) {
+      <span class="star" role="img" aria-label="still in the running">"*"</span>
+    }
+  </b>
 }
 
 test "the axis has room for every plot, and for the whole band of noise" (

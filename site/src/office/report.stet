@@ -3,11 +3,18 @@ pub module
 
 import ./figures { Places, average, written }
 import ./verdict { Harvest }
-import ./wheat { Wheat }
+import ./wheat { Wheat, wheat_count }
 
 // The averages that are shown with a report take its decimal places. `margin` is the noise as it's
 // printed, in whole numbers of the last place.
-pub data Report { headline: Text, reason: Text, places: Places = 1, margin: Int? = none }
+pub data Report {
+  headline: Text,
+  reason: Text,
+  running: Text? = none,
+  stars: List<Wheat> = [],
+  places: Places = 1,
+  margin: Int? = none,
+}
 
 pub fn of(harvest: Harvest) -> Report {
   claim every wheat: Wheat {
@@ -21,6 +28,21 @@ pub fn of(harvest: Harvest) -> Report {
   claim every wheat: Wheat {
     if result.headline == "{wheat.title} wins" {
       harvest.replicates.size >= 4 and harvest.is_on_top(wheat)
+    }
+  }
+
+  claim every wheat: Wheat { result.stars.has(wheat) == harvest.is_in_the_running(wheat) }
+  claim (result.margin is not none) == (harvest.replicates.size >= 4)
+  claim (result.running is not none)
+    == (harvest.replicates.size >= 4 and result.headline == "No clear winner")
+
+  // With up to five full fields, a grower who subtracts the printed figures gets the same stars.
+  claim every wheat: Wheat {
+    if harvest.replicates.size <= 40 and result.margin is some(margin) {
+      result.stars.has(wheat) == every other: Wheat {
+        average_of(harvest, other, result.places) - average_of(harvest, wheat, result.places)
+          <= margin
+      }
     }
   }
 
@@ -47,7 +69,16 @@ pub fn of(harvest: Harvest) -> Report {
     tie
   }
 
-  Report { headline, reason, places, margin }
+  stars = harvest.starred()
+  running = if harvest.winner() is none { still_running(stars) } else { none }
+  Report { headline, reason, running, stars, places, margin }
+}
+
+// With no winner there are at least two.
+fn still_running(stars: [Wheat]) -> Text {
+  if stars.size == wheat_count { return "All four are still in the running." }
+  (names, last) = (stars.map(wheat => wheat.title).sorted(), stars.size - 1)
+  "Still in the running: {names[..last].join(", ")} and {names[last]}."
 }
 
 // If a harvest is ever made to carry more than its yields, the rest still has no say.
@@ -65,6 +96,7 @@ pub fn at_face_value(harvest: Harvest) -> Report {
   }
 
   claim (result.headline == "A tie") == every wheat: Wheat { not harvest.is_on_top(wheat) }
+  claim result.stars.is_empty() and result.running is none
 
   claim every leader: Wheat {
     if harvest.replicates.size <= 40

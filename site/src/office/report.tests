@@ -35,6 +35,18 @@ test "a report explains a trial that's too small, whether it has a leader or a t
     == "No clear winner. It takes four blocks to name a winner."
 }
 
+test "with no clear winner, a report names the wheats that are still in the running" {
+  (yields, running) = each(
+    ([600, 610, 500, 400], "Still in the running: Amber and Bluejay."),
+    ([400, 600, 500, 600], "Still in the running: Bluejay and Damson."),
+    ([595, 400, 600, 605], "Still in the running: Amber, Cricket and Damson."),
+    ([600, 601, 602, 603], "All four are still in the running."),
+  )
+
+  harvest = Harvest { replicates: twice([yields, yields.map(one => one + 20)]), is_blocked: false }
+  expect of(harvest).running == running
+}
+
 test "at face value, any lead will do" {
   ahead = Harvest { replicates: [[600, 610, 500, 400], [620, 630, 520, 420]], is_blocked: false }
   expect at_face_value(ahead)
@@ -74,6 +86,8 @@ fn expect_figures(harvest: Harvest, said: Report, noise: Int?) {
       }
 
       expect said.margin == margin
+      expect said.stars == Wheat.all.filter(wheat => gaps[Int(wheat)] <= margin)
+      expect (said.running is none) == (said.stars.size == 1)
       expect said.reason.ends_with("the noise of {with_point(margin, places)}.") == has_lead
     }
 

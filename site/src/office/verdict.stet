@@ -12,7 +12,7 @@ pub fn Harvest.repeats(self) -> Int { @replicates.size }
 // Every wheat has as many plots, so totals compare just as averages do, and need no rounding.
 pub fn Harvest.total(self, wheat: Wheat) -> Int { @replicates.sum(yields => yields[Int(wheat)]) }
 
-// These two are the rules as the office words them. Claims use them, and the code doesn't.
+// These three are the rules as the office words them. Claims use them, and the code doesn't.
 pub spec fn Harvest.is_on_top(self, wheat: Wheat) -> Bool {
   every other: Wheat { other == wheat or @total(other) < @total(wheat) }
 }
@@ -21,6 +21,12 @@ pub spec fn Harvest.is_clear_winner(self, wheat: Wheat) -> Bool {
   @replicates.size >= 4
     and @noise() is some(noise)
     and every other: Wheat { other == wheat or @total(wheat) - @total(other) > noise }
+}
+
+pub spec fn Harvest.is_in_the_running(self, wheat: Wheat) -> Bool {
+  @replicates.size >= 4
+    and @noise() is some(noise)
+    and not any other: Wheat { @total(other) - @total(wheat) > noise }
 }
 
 // Turns a total, or a gap between two, into bushels per acre on an average plot.
@@ -71,6 +77,25 @@ pub fn Harvest.winner(self) -> Wheat? {
   }
 
   @ahead_by(try @noise())
+}
+
+// The wheats that are still in the running. Without a noise there are none.
+pub fn Harvest.starred(self) -> List<Wheat> {
+  claim every wheat: Wheat { result.has(wheat) == @is_in_the_running(wheat) }
+
+  // Growers are never steered from a wheat to one that yielded no more.
+  claim every wheat: Wheat {
+    every other in result { result.has(wheat) or @total(wheat) < @total(other) }
+  }
+
+  noise = @noise() else return []
+  Wheat.all.filter(wheat => @top_total() - @total(wheat) <= noise)
+}
+
+pub proof fn a_winner_alone_is_starred(harvest: Harvest, wheat: Wheat) {
+  claim if harvest.starred() returns stars {
+    harvest.is_clear_winner(wheat) == every other: Wheat { stars.has(other) == (other == wheat) }
+  }
 }
 
 // The chart's band of noise starts at the second total, so it can't disagree with the verdict.

@@ -27,10 +27,10 @@ test "a lead has to be more than the noise" {
   rows: List<List<Int>> = [[609, 600, 500, 400], [619, 610, 510, 410], [609, 600, 500, 400]]
   level = Harvest { replicates: rows + [[618, 610, 510, 410]], is_blocked: false }
   expect level.noise() == 35 and level.total(:amber) - level.second_total() == 35
-  expect level.winner() is none
+  expect level.winner() is none and level.starred() == [:amber, :bluejay]
 
   ahead = Harvest { replicates: rows + [[619, 610, 510, 410]], is_blocked: false }
-  expect ahead.noise() == 35 and ahead.winner() == Wheat.amber
+  expect ahead.noise() == 35 and ahead.winner() == Wheat.amber and ahead.starred() == [:amber]
 }
 
 test "it takes four plots each to win, however far ahead a wheat is" {
@@ -39,6 +39,7 @@ test "it takes four plots each to win, however far ahead a wheat is" {
   harvest = Harvest { replicates, is_blocked: each(false, true) }
   expect harvest.leader() == Wheat.amber
   expect harvest.winner() == (if repeats < 4 { none } else { Wheat.amber })
+  expect harvest.starred().is_empty() == (repeats < 4)
 }
 
 test "a tie or an empty field has no leader" {

@@ -31,6 +31,7 @@ header { display: flex; align-items: center; gap: .25rem; min-height: 2rem }
   position: relative;
   display: grid;
   gap: .2rem;
+  container-type: inline-size;
   padding: .7rem 1rem .5rem;
   border: 1px solid var(--rule);
   border-radius: 10px;

@@ -1,4 +1,4 @@
-import test_tabs { BrowserTab, css }
+import test_tabs { BrowserTab, css, role }
 import office/figures { written }
 import office/report
 import office/verdict { Harvest }
@@ -33,9 +33,10 @@ test "the chart and the verdict follow from the yields on the plots" {
     532, 528, 554, 527, 575, 606, 623, 562, 655, 609, 622, 564, 641, 608, 618, 571,
   ]
 
-  expect tab.texts(css(".average")) == ["61.8", "61.0", "63.9", "59.9"]
-  expect tab.texts(css(".verdict"))
-    == ["No clear winner Cricket leads by 2.1 bushels, within the noise of 6.4."]
+  expect tab.texts(css(".average")) == ["61.8*", "61.0*", "63.9*", "59.9*"]
+  expect tab.texts(css(".verdict")) == [
+    "No clear winner Cricket leads by 2.1 bushels, within the noise of 6.4. All four are still in the running.",
+  ]
   expect reading(tab, ".wheat-amber .grain:first-child").is_near(54.1, 0.1)
   expect reading(tab, ".wheat-cricket .mean").is_near(63.9, 0.1)
   expect reading(tab, ".chart .noise", along: 0.0).is_near(61.8, 0.1)
@@ -80,7 +81,7 @@ test "a band of noise that's wider than the plots' spread is drawn to its end" {
   tab.click(css("#workshop .layout-drawn .title"))
   for _ in 0..2 { tab.click("Next field") }
 
-  expect yields(tab).max() == 796 and tab.texts(css(".average")).sorted()[2] == "62.5"
+  expect yields(tab).max() == 796 and tab.texts(css(".average")).sorted()[2] == "62.5*"
   expect tab.has_text(css(".verdict"), "within the noise of 19.4.")
   expect reading(tab, ".chart .noise", along: 1.0).is_near(62.5 + 19.4, 0.15)
 }
@@ -104,8 +105,9 @@ test "it takes four blocks to get a band of noise, or any winner" {
   expect tab.count(css(".chart .noise")) == 0 and yields(tab).size == 12
   fence_square(tab, 6)
   expect counts(tab, "#redraw .layout-drawn") == [21, 379, 100, 0]
-  expect tab.texts(css(".verdict"))
-    == ["No clear winner Cricket leads by 0.5 bushels, within the noise of 6.9."]
+  expect tab.texts(css(".verdict")) == [
+    "No clear winner Cricket leads by 0.5 bushels, within the noise of 6.9. All four are still in the running.",
+  ]
   expect tab.count(css(".chart .noise")) == 1
 
   set_dials(tab, patches: 0, orchard: 15, streak: 0, edge: 1)
@@ -126,6 +128,18 @@ test "at face value, two plots of each wheat still put one on top" {
   expect tab.texts(css(".verdict b")) == ["Bluejay is on top"]
 }
 
+test "at face value there are no stars, even with eight plots of each wheat" {
+  set_time_limit(120s)
+  tab = open_story()
+  tab.click("8 plots each")
+  expect_findings(
+    tab,
+    ["61.8", "61.0", "63.9", "59.9"],
+    "Cricket is on top It leads by 2.1 bushels.",
+  )
+  expect not tab.has_text(css(".findings"), "*")
+}
+
 fn expect_findings(tab: BrowserTab, averages: List<Text>, verdict: Str) {
   expect tab.texts(css(".average")) == averages
   expect tab.texts(css(".verdict")) == [verdict]
@@ -137,10 +151,42 @@ test "averages of 58.1 and 57.9 go with a lead of 0.2" {
   go_to(tab, :redraw)
   expect_findings(
     tab,
-    ["56.3", "58.1", "57.9", "54.7"],
-    "No clear winner Bluejay leads by 0.2 bushels, within the noise of 3.8.",
+    ["56.3*", "58.1*", "57.9*", "54.7*"],
+    "No clear winner Bluejay leads by 0.2 bushels, within the noise of 3.8. All four are still in the running.",
   )
   expect counts(tab, "#redraw") == [79, 383, 38, 0, 252, 243, 5, 0]
+}
+
+test "after a tie there are stars too, with a key and words for a screen reader" {
+  set_time_limit(120s)
+  tab = open_story()
+  go_to(tab, :redraw)
+  for _ in 1..3 { tab.click("Next field") }
+
+  expect_findings(
+    tab,
+    ["57.4*", "52.8*", "57.4*", "49.7"],
+    "No clear winner The top wheats yielded the same. Still in the running: Amber, Bluejay and Cricket.",
+  )
+  expect tab.count(role(:img, "still in the running")) == 3
+  expect tab.texts(css(".star-key"))
+    == ["* Still in the running: no wheat leads it by more than the noise of 6.6."]
+}
+
+test "the field stays put as stars and their sentence come and go" {
+  set_time_limit(180s)
+  (width, height) = each((1280, 800), (1181, 691), (1024, 600), (844, 390), (667, 320), (360, 740))
+  tab = open_story()
+  tab.resize(width, height)
+  go_to(tab, :redraw)
+  (field, findings) = (tab.bounding_box(css(".field")), tab.bounding_box(css(".findings")))
+  expect findings.y + findings.height <= F64(height)
+  for control in ["#redraw .layout-surveyed .title", "#redraw .tools .end"] {
+    tab.click(css(control))
+    expect not tab.has_text(css(".verdict"), "running")
+    expect tab.bounding_box(css(".findings")).height == findings.height
+    expect tab.bounding_box(css(".field")).y == field.y
+  }
 }
 
 test "a close call gives the averages, the lead and the noise two places" {
@@ -152,23 +198,23 @@ test "a close call gives the averages, the lead and the noise two places" {
   tab.click(css("#redraw .layout-surveyed .title"))
   expect_findings(
     tab,
-    ["53.40", "53.34", "57.91", "54.46"],
-    "No clear winner Cricket leads by 3.45 bushels, within the noise of 3.45.",
+    ["53.40", "53.34", "57.91*", "54.46*"],
+    "No clear winner Cricket leads by 3.45 bushels, within the noise of 3.45. Still in the running: Cricket and Damson.",
   )
   tab.click(css("#redraw .layout-drawn .title"))
   for _ in 5..13 { tab.click("Next field") }
 
   expect_findings(
     tab,
-    ["52.66", "48.61", "60.70", "54.66"],
+    ["52.66", "48.61", "60.70*", "54.66"],
     "Cricket wins Cricket leads by 6.04 bushels, beyond the noise of 5.98.",
   )
   for _ in 463..513 { tab.click("Previous field") }
 
   expect_findings(
     tab,
-    ["58.78", "58.84", "58.30", "55.85"],
-    "No clear winner Bluejay leads by 0.06 bushels, within the noise of 4.78.",
+    ["58.78*", "58.84*", "58.30*", "55.85*"],
+    "No clear winner Bluejay leads by 0.06 bushels, within the noise of 4.78. All four are still in the running.",
   )
 }
 
@@ -180,15 +226,15 @@ test "a wheat whose gap is near the noise, or equals it, gets two places too" {
 
   expect_findings(
     tab,
-    ["54.49", "51.81", "59.84", "54.10"],
-    "No clear winner Cricket leads by 5.35 bushels, within the noise of 5.69.",
+    ["54.49*", "51.81", "59.84*", "54.10"],
+    "No clear winner Cricket leads by 5.35 bushels, within the noise of 5.69. Still in the running: Amber and Cricket.",
   )
   for _ in 32..38 { tab.click("Next field") }
 
   expect_findings(
     tab,
-    ["55.38", "51.08", "57.08", "55.60"],
-    "No clear winner Cricket leads by 1.48 bushels, within the noise of 6.00.",
+    ["55.38*", "51.08*", "57.08*", "55.60*"],
+    "No clear winner Cricket leads by 1.48 bushels, within the noise of 6.00. All four are still in the running.",
   )
 }
 
@@ -205,7 +251,7 @@ test "the closest calls get three places, which still fit on a phone" {
 
   expect_findings(
     tab,
-    ["63.038", "60.625", "67.413", "63.625"],
+    ["63.038", "60.625", "67.413*", "63.625"],
     "Cricket wins Cricket leads by 3.788 bushels, beyond the noise of 3.775.",
   )
   expect tab.bounding_box(css(".stage")).height == height
@@ -215,7 +261,7 @@ test "the closest calls get three places, which still fit on a phone" {
 // The figures in some words, each as its digits and its number of decimal places.
 fn figures_in(words: Str) -> List<(Int, Int)> {
   words.words().list().filter_map(word => {
-    (whole, part) = (word.strip_suffix(".") else word).cut('.')
+    (whole, part) = (word.strip_suffix(".") else word.strip_suffix("*") else word).cut('.')
     decimals = try part
     (try "{whole}{decimals}".to_int(), decimals.size)
   })
@@ -240,6 +286,14 @@ test "in every chapter, subtracting the top two averages gives the stated lead" 
         expect averages[3] == averages[2]
       }
 
+      // The key gives the noise even after a tie, so she can always check the stars.
+      noise = figures_in(tab.texts(css(".star-key"))[0]).first()
+      expect (noise is not none) == chapter.has_verdict
+      for text in tab.texts(css(".average")) {
+        gap = averages[3].0 - figures_in(text)[0].0
+        expect text.ends_with("*") == (noise is some(width) and gap <= width.0)
+      }
+
       tab.click("Next field")
     }
   }
@@ -250,9 +304,10 @@ test "a wet streak of 14 gets a verdict like any other" {
   tab = open_story()
   tab.type("Wet streak", "14")
   tab.click(css("#workshop .layout-squares .title"))
-  expect tab.texts(css(".average")) == ["56.3", "59.9", "61.1", "56.4"]
-  expect tab.texts(css(".verdict"))
-    == ["No clear winner Cricket leads by 1.2 bushels, within the noise of 6.0."]
+  expect tab.texts(css(".average")) == ["56.3*", "59.9*", "61.1*", "56.4*"]
+  expect tab.texts(css(".verdict")) == [
+    "No clear winner Cricket leads by 1.2 bushels, within the noise of 6.0. All four are still in the running.",
+  ]
 }
 
 // The harvest is read off the plots and fences, as a grower would, so the soil can't come with it.
@@ -264,9 +319,14 @@ fn expect_findings_of_the_plots(tab: BrowserTab, chapter: Chapter) {
   }
 
   said = if chapter.has_verdict { report.of(harvest) } else { report.at_face_value(harvest) }
-  expect tab.texts(css(".verdict")) == ["{said.headline} {said.reason}"]
-  expect tab.texts(css(".average"))
-    == Wheat.all.map(wheat => written(report.average_of(harvest, wheat, said.places), said.places))
+  expect tab.texts(css(".verdict"))
+    == ["{said.headline} {said.reason} {said.running else ""}".trim()]
+  for wheat in Wheat.all {
+    figure = written(report.average_of(harvest, wheat, said.places), said.places)
+    star = if said.stars.has(wheat) { "*" } else { "" }
+    expect tab.texts(css(".wheat-{wheat.name} .average")) == ["{figure}{star}"]
+  }
+
   expect (tab.count(css(".chart .noise")) == 1) == chapter.has_verdict
 }
 

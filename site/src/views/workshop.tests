@@ -9,7 +9,7 @@ test "the last chapter opens on the pattern being fooled, in view with the dials
   tab.resize(1280, 800)
   go_to(tab, :workshop)
   expect caption(tab) == "Field 1 of 500 · 32 plots in a pattern" and tab.is_visible("Fooled")
-  expect tab.texts(css(".average")) == ["68.4", "59.9", "64.1", "59.7"]
+  expect tab.texts(css(".average")) == ["68.4*", "59.9", "64.1", "59.7"]
   expect tab.texts(css("#workshop .title"))[..2]
     == ["32 plots in a pattern 24% clear and wrong", "Square blocks 0% clear and wrong"]
   expect tab.texts(css("#workshop .rate")).count(rate => rate.ends_with("clear and wrong")) == 4
