@@ -160,7 +160,7 @@ fn with_totals(totals: [Int], plots: Int, swing: Int = 0) -> Harvest {
 
 test "the figures bear out each wheat's gap, however near the noise, and after a tie too" {
   set_time_limit(120s)
-  (plots, swing, top) = (each(4, 7, 8), each(31, 58), each(5000..5004))
+  (plots, swing, top) = (each(4, 7, 8, 21, 40), each(131, 258), each(5000..5004))
   noise = with_totals([top, top, top, top], plots, swing: swing).noise() else panic("there's one")
   behind = [each(0, 1, noise), noise + each(-2..=2), noise + each(-1, 0, 1, 90)]
   harvest =

@@ -7,6 +7,22 @@ import ./wheat { Wheat, wheat_count }
 // Each replicate has a yield for each wheat, in tenths of a bushel per acre.
 pub data Harvest { replicates: List<List<Int>>, is_blocked: Bool }
 
+// Several fields' harvests, to be judged as one trial of all their blocks.
+pub fn Harvest.pooled(harvests: [Harvest]) -> Harvest {
+  claim result.replicates == harvests.flat_map(harvest => harvest.replicates)
+  claim result.is_blocked == every harvest in harvests { harvest.is_blocked }
+
+  // No grain is lost, made up or booked to another wheat.
+  claim every wheat: Wheat {
+    result.total(wheat) == harvests.sum(harvest => harvest.total(wheat))
+  }
+
+  Harvest {
+    replicates: harvests.flat_map(harvest => harvest.replicates),
+    is_blocked: harvests.all(harvest => harvest.is_blocked),
+  }
+}
+
 pub fn Harvest.repeats(self) -> Int { @replicates.size }
 
 // Every wheat has as many plots, so totals compare just as averages do, and need no rounding.
@@ -138,8 +154,19 @@ fn Harvest.unexplained(self) -> F64 {
   squares
 }
 
-// The 97.5th percentile of Student's t, for 1 to 28 degrees of freedom. A full field has 28.
+// The 97.5th percentile of Student's t, for 1 to 156 degrees of freedom. Five full fields have 156,
+// or 117 in blocks.
 const student_t = [
   12.706, 4.303, 3.182, 2.776, 2.571, 2.447, 2.365, 2.306, 2.262, 2.228, 2.201, 2.179, 2.160, 2.145,
   2.131, 2.120, 2.110, 2.101, 2.093, 2.086, 2.080, 2.074, 2.069, 2.064, 2.060, 2.056, 2.052, 2.048,
+  2.045, 2.042, 2.040, 2.037, 2.035, 2.032, 2.030, 2.028, 2.026, 2.024, 2.023, 2.021, 2.020, 2.018,
+  2.017, 2.015, 2.014, 2.013, 2.012, 2.011, 2.010, 2.009, 2.008, 2.007, 2.006, 2.005, 2.004, 2.003,
+  2.002, 2.002, 2.001, 2.000, 2.000, 1.999, 1.998, 1.998, 1.997, 1.997, 1.996, 1.995, 1.995, 1.994,
+  1.994, 1.993, 1.993, 1.993, 1.992, 1.992, 1.991, 1.991, 1.990, 1.990, 1.990, 1.989, 1.989, 1.989,
+  1.988, 1.988, 1.988, 1.987, 1.987, 1.987, 1.986, 1.986, 1.986, 1.986, 1.985, 1.985, 1.985, 1.984,
+  1.984, 1.984, 1.984, 1.983, 1.983, 1.983, 1.983, 1.983, 1.982, 1.982, 1.982, 1.982, 1.982, 1.981,
+  1.981, 1.981, 1.981, 1.981, 1.980, 1.980, 1.980, 1.980, 1.980, 1.980, 1.979, 1.979, 1.979, 1.979,
+  1.979, 1.979, 1.979, 1.978, 1.978, 1.978, 1.978, 1.978, 1.978, 1.978, 1.977, 1.977, 1.977, 1.977,
+  1.977, 1.977, 1.977, 1.977, 1.976, 1.976, 1.976, 1.976, 1.976, 1.976, 1.976, 1.976, 1.976, 1.975,
+  1.975, 1.975,
 ]

@@ -83,7 +83,7 @@ fn critical_t(freedom: Int) -> F64 {
 }
 
 test "each entry of the table is Student's t, to three places" {
-  freedom = each(1..=28)
+  freedom = each(1..=156)
   expect student_t[freedom - 1] == critical_t(freedom)
 }
 
@@ -105,4 +105,19 @@ test "the noise agrees with the textbook" (yields: [u8; 32], is_blocked: Bool) {
     List.filled_by(repeats, row => yields[row * 4..row * 4 + 4].map(amount => Int(amount)))
   noise = Harvest { replicates, is_blocked }.noise() else panic("there are four plots each")
   expect -0.000001 < textbook_noise(replicates, is_blocked) - F64(noise) < 1.000001
+}
+
+test "pooled fields get the textbook's noise for all of their blocks" (yields: [u8; 160]) {
+  set_time_limit(120s)
+  (fields, blocks) = (each(2..=5), each(2, 5, 8))
+  rows = yields[..fields * blocks * 4].chunks(4).map(row => row.map(amount => Int(amount)))
+  harvests = rows.chunks(blocks).map(replicates => Harvest { replicates, is_blocked: true })
+  noise = Harvest.pooled(harvests).noise() else panic("there are four blocks in all")
+  expect -0.000001 < textbook_noise(rows, true) - F64(noise) < 1.000001
+}
+
+test "two fields of two blocks can name a winner, though neither can alone" {
+  halves = uneven.chunks(2).map(replicates => Harvest { replicates, is_blocked: true })
+  expect halves.all(half => half.winner() is none)
+  expect Harvest.pooled(halves).noise() == 69 and Harvest.pooled(halves).winner() == Wheat.cricket
 }

@@ -48,3 +48,20 @@ test "the strongest orchard gets no wrong winner from two blocks or three, and f
     else panic("they're squares")
   expect wrong_winners(Ground { patches: 0, orchard: 15 }, squares) == wrong
 }
+
+test "on the wet farm, more fields in a report find more right winners" {
+  set_time_limit(120s)
+  (span, squares, surveyed) = each(
+    (1, [79, 383, 38, 0], [252, 243, 5, 0]),
+    (2, [228, 267, 5, 0], [441, 59, 0, 0]),
+    (3, [341, 158, 1, 0], [494, 6, 0, 0]),
+    (4, [420, 80, 0, 0], [500, 0, 0, 0]),
+    (5, [476, 24, 0, 0], [500, 0, 0, 0]),
+  )
+
+  farm = Study { fields: study.survey(wet, seed), edge: usual_edge, draw: first_draw }
+  for (blocking, counts) in [(blocks.squares, squares), (blocks.surveyed, surveyed)] {
+    outcomes = farm.outcomes(:blocked(blocking), span: span)
+    expect Outcome.all.map(kind => outcomes.count(outcome => outcome == kind)) == counts
+  }
+}

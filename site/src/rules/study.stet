@@ -75,10 +75,49 @@ pub fn Study.trial(self, design: Design, number: Int) -> Trial {
   Trial { field, planting: planted, harvest: crop.harvest(planted, field, @edge) }
 }
 
-pub fn Study.outcomes(self, design: Design) -> List<Outcome> {
-  // No design skips a field, or gets one twice.
-  claim result.size == @fields.size
-  claim every number, outcome in result { outcome == outcome_of(@trial(design, number).harvest) }
+// How many fields are pooled in each report. A report of one field is just that field's trial.
+pub type Span = Int where 1 <= it <= 5
 
-  List.filled_by(@fields.size, number => outcome_of(@trial(design, number).harvest))
+// A report has the field of its own number and those that follow, and the first follows the last.
+pub fn Study.fields_of(self, report: Int, span: Span) -> List<Int> {
+  require 0 <= report < @fields.size, span <= @fields.size
+  claim result.size == span and result[0] == report
+  claim every at in 1..span {
+    result[at] == (if result[at - 1] == @fields.size - 1 { 0 } else { result[at - 1] + 1 })
+  }
+
+  // No report counts a field twice.
+  claim every later in 0..span {
+    every earlier in 0..later { result[earlier] != result[later] }
+  }
+
+  List.filled_by(span, at => (report + at) % @fields.size)
+}
+
+// Whatever the design, a report has the same fields, each sown and harvested as it is by itself.
+pub fn Study.harvests(self, design: Design, report: Int, span: Span) -> List<Harvest> {
+  claim result.size == span
+  claim every at, number in @fields_of(report, span) {
+    result[at] == @trial(design, number).harvest
+  }
+
+  @fields_of(report, span).map(number => @trial(design, number).harvest)
+}
+
+pub fn Study.outcomes(self, design: Design, span: Span = 1) -> List<Outcome> {
+  // No design skips a report, or gets one twice.
+  claim result.size == @fields.size
+  claim every report, outcome in result {
+    outcome == outcome_of(Harvest.pooled(@harvests(design, report, span)))
+  }
+
+  claim every number, outcome in result {
+    if span == 1 { outcome == outcome_of(@trial(design, number).harvest) }
+  }
+
+  // Neighboring reports share fields, so each is harvested just once.
+  harvests = List.filled_by(@fields.size, number => @trial(design, number).harvest)
+  List.filled_by(@fields.size, report => {
+    outcome_of(Harvest.pooled(@fields_of(report, span).map(number => harvests[number])))
+  })
 }

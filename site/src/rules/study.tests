@@ -104,3 +104,9 @@ test "among equal wheats that are shuffled, the ground picks a winner in under 5
     expect winners < 25
   }
 }
+
+test "a report has its own field and those that follow, going round after the last" {
+  study = study_of(patchy)
+  expect study.fields_of(6, 3) == [6, 7, 8] and study.fields_of(499, 1) == [499]
+  expect study.fields_of(498, 4) == [498, 499, 0, 1]
+}
