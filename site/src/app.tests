@@ -62,7 +62,7 @@ test "the soil and the rest of the story stay hidden until she has named a winne
   )
 
   tab.click("Name Amber")
-  expect tab.is_visible(soil) and tab.is_visible(role(:table)) and tab.count(later) == 11
+  expect tab.is_visible(soil) and tab.is_visible(role(:table)) and tab.count(later) == 12
 }
 
 test "the reveal splits each yield into wheat, soil and luck" {

@@ -1,4 +1,5 @@
 // What the reader has done so far.
+import office/verdict { Harvest }
 import office/wheat { Wheat }
 import ./drawing
 import ./rules/blocks
@@ -7,15 +8,16 @@ import ./rules/opening { Opening }
 import ./rules/planting { Cut, Pattern }
 import ./rules/soil { Ground }
 import ./rules/story { Chapter, Land, Layout }
-import ./rules/study { Design, Study, field_count }
+import ./rules/study { Design, Span, Study, field_count }
 
 pub var own = Opening()
 pub var cut = Cut.sixteenths
 pub var own_ground = Ground { patches: 6, orchard: 9, streak: 0 }
 pub var own_edge: Edge = story.usual_edge
+pub var span: Span = 4
 var draw = story.first_draw
 
-// These three say which trial is on the stage.
+// These three say which trial is on the stage. A report goes by the number of its first field.
 pub var chapter = Chapter.plant
 pub var layout = Layout.quarters
 pub var field_number = 0
@@ -32,6 +34,15 @@ live made_up = Study { fields: @made_up_fields, edge: @own_edge, draw: @draw }
 
 pub live own_trial = @patchy.trial(design_of(:quarters), 0)
 pub live trial = study_of(@chapter.land).trial(design_of(@layout), @field_number)
+
+pub live field_harvests =
+  study_of(@chapter.land).harvests(design_of(@layout), @field_number, span_in(@chapter))
+
+pub live pooled = Harvest.pooled(@field_harvests)
+
+pub fn span_in(wanted: Chapter) -> Span {
+  if wanted == :pool { @span } else { 1 }
+}
 
 pub fn study_of(land: Land) -> Study {
   match land {
@@ -100,6 +111,11 @@ pub fn recut(to: Cut) {
 pub fn reshuffle(to: Chapter, wanted: Layout) {
   @draw += 1
   show_layout(to, wanted)
+}
+
+pub fn set_span(to: Span) {
+  @span = to
+  turn_to(:pool)
 }
 
 pub fn set_ground(ground: Ground) {

@@ -20,6 +20,9 @@ pub fn open_story() -> BrowserTab {
 
 pub fn go_to(tab: BrowserTab, chapter: Chapter) { tab.click("Go to {chapter.title}") }
 
+// The arrow goes by reports in the chapter that has them, and by fields elsewhere.
+pub fn step_on(tab: BrowserTab) { tab.click(css(".stage header [aria-label^=Next]")) }
+
 pub fn fence_in(tab: BrowserTab, cells: [Int]) {
   for cell in cells { tab.click(css("#cell-{cell}")) }
 }

@@ -42,6 +42,7 @@ pub table Chapter | title: Str                 | land: Land | has_verdict: Bool 
   block           | "Compare neighbors"        | :patchy    | true
   streak          | "Then comes a wet streak"  | :wet       | true
   redraw          | "Redraw the blocks"        | :wet       | true
+  pool            | "One field is not enough"  | :wet       | true
   workshop        | "Now you be the ground"    | :made_up   | true
 }
 
@@ -53,7 +54,7 @@ pub fn Chapter.layouts(self) -> List<Layout> {
     :noise | :orchard => [:tidy]
     :shuffle => [:shuffled, :tidy]
     :block | :streak => [:squares, :shuffled]
-    :redraw => [:drawn, :surveyed]
+    :redraw | :pool => [:drawn, :surveyed]
     :workshop => [:tidy, :squares, :drawn, :shuffled]
   }
 }

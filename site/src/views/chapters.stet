@@ -5,6 +5,7 @@ import ../rules/crop
 import ../rules/planting { Cut }
 import ../rules/story { Chapter }
 import ../rules/study { field_count }
+import ./pool { Pool }
 import ./redraw { Redraw }
 import ./scoreboard { Scoreboard }
 import ./workshop { Workshop }
@@ -18,6 +19,7 @@ pub view Chapters() {
   <Block/>
   <Streak/>
   <Section chapter={:redraw}><Redraw/></Section>
+  <Section chapter={:pool}><Pool/></Section>
   <Section chapter={:workshop}><Workshop/></Section>
 }
 

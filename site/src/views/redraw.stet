@@ -8,9 +8,11 @@ import ../rules/blocks { Blocking }
 import ../rules/sketch { Sketch }
 import ../rules/story { Chapter, Layout }
 
-// She can draw in the last chapter too, so that one stays if it has her blocks on the stage.
+// She can draw in the two chapters that follow, though in the last only once her blocks are shown.
+live can_draw = reader.chapter is :redraw | :pool or reader.layout == :drawn
+
 fn show_her_blocks() {
-  if reader.layout != :drawn { reader.show_layout(:redraw, :drawn) }
+  reader.show_layout(if @can_draw { reader.chapter } else { :redraw }, :drawn)
 }
 
 fn start_from(blocking: Blocking) {
@@ -35,7 +37,7 @@ var listener = shortcuts.Listener()
 
 // Moves the focus between the plots and the tools, which are most of the story apart by Tab.
 pub fn jump(event: KeyEvent) {
-  if reader.chapter != :redraw and reader.layout != :drawn { return }
+  if not @can_draw { return }
   place = @listener.press(event, jumps) else return
   match place {
     :tools => Window.focus("undo")
@@ -52,12 +54,14 @@ fn right_winners(layout: Layout) -> Int {
     .count(outcome => outcome == :right)
 }
 
-pub view Redraw() {
-  live shortfall = right_winners(:surveyed) - right_winners(:drawn)
+pub live to_match = right_winners(:surveyed)
 
-  // Scrolling to the tools would turn the last chapter back, so there they float over it while they
+pub view Redraw() {
+  live shortfall = @to_match - right_winners(:drawn)
+
+  // Scrolling to the tools would turn a later chapter back, so there they float over it while they
   // have the focus. A click is kept from moving the focus, or they'd jump from under it.
-  live is_on_call = reader.chapter == :workshop and reader.layout == :drawn
+  live is_on_call = @can_draw and reader.chapter != :redraw
 
   <p>
     "Drag across four neighboring plots, or tap them, to fence a new block. Keep wet with wet and "

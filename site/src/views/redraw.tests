@@ -1,6 +1,6 @@
 import test_tabs { BrowserTab, css, open_blank_tab, wait }
 import ../rules/story { Chapter }
-import ../steps { caption, counts, go_to, harvest_and_name, open_story, shows_block, sown }
+import ../steps { caption, counts, go_to, harvest_and_name, open_story, shows_block, sown, step_on }
 
 with test_tabs
 
@@ -24,7 +24,7 @@ test "by the keyboard alone, she fences a block, undoes it and goes back to the 
   always(
     () => is_staged(tab, "Redraw the blocks"),
     () => {
-      press_all(tab, "tab tab tab tab space right space right space right space")
+      press_all(tab, "tab tab tab tab tab space right space right space right space")
       expect shows_block(tab, [0, 1, 2, 3])
       press_all(tab, "t")
       expect tab.is_focused(undo_button)
@@ -56,7 +56,7 @@ test "wherever she can draw, a key goes to the tools and a key comes back, and n
       tab.click(css("#{chapter.name} .layout-drawn .title"))
       box = tab.bounding_box(css("#{chapter.name}"))
       tab.scroll_by(css(".caption"), 0.0, box.y + box.height * share - F64(height) * 0.65)
-      tab.click("Next field")
+      step_on(tab)
       tab.press_in(css("#cell-9"), "escape")
       press_all(tab, "space right space")
       before = (caption(tab), sown(tab))
@@ -94,13 +94,27 @@ test "the keys work only where she can draw, and P brings her blocks back on the
   expect caption(tab) == "Field 1 of 500 · Your blocks" and tab.is_focused(css("#cell-0"))
 }
 
-test "the tools that float over the last chapter can be clicked too" {
+test "among the reports, the keys keep the chapter and the report, whichever layout is shown" {
   set_time_limit(120s)
   tab = open_story()
-  tab.click(css("#workshop .layout-drawn .title"))
+  go_to(tab, :pool)
+  step_on(tab)
+  tab.click(css("#pool .layout-surveyed .title"))
+  press_all(tab, "t")
+  expect tab.is_focused(undo_button) and is_staged(tab, "One field is not enough")
+  press_all(tab, "p")
+  expect caption(tab).starts_with("Report 2 of 500 · Your blocks")
+    and tab.is_focused(css("#cell-0"))
+}
+
+test "the tools that float over a later chapter can be clicked too" {
+  set_time_limit(120s)
+  chapter = each(Chapter.pool, Chapter.workshop)
+  tab = open_story()
+  tab.click(css("#{chapter.name} .layout-drawn .title"))
   press_all(tab, "t")
   tab.click("Rows")
-  expect shows_block(tab, [0, 1, 2, 3]) and is_staged(tab, "Now you be the ground")
+  expect shows_block(tab, [0, 1, 2, 3]) and is_staged(tab, chapter.title)
 }
 
 test "the chapter names the keys, but on a phone only once a key is pressed" {

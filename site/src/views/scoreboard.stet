@@ -18,7 +18,7 @@ pub view Scoreboard(chapter: Chapter) {
 view Score(chapter: Chapter, layout: Layout) {
   live design = reader.design_of(layout)
   live is_sown = @design.sows_anything()
-  live outcomes = reader.study_of(chapter.land).outcomes(@design)
+  live outcomes = reader.study_of(chapter.land).outcomes(@design, span: reader.span_in(chapter))
   live results = Tally(if chapter.has_verdict { @outcomes } else { @outcomes.map(at_face_value) })
   live is_shown = reader.chapter == chapter and reader.layout == layout
 

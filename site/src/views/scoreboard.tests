@@ -66,7 +66,7 @@ test "an empty field gets no score, until Undo brings the blocks back" {
   undo = tab.bounding_box("Undo")
   tab.click("Clear")
   expect tab.bounding_box("Undo").y.is_near(undo.y, 1.0)
-  expect tab.texts(css(".layout-drawn")) == List.filled(2, "Your blocks Nothing sown yet")
+  expect tab.texts(css(".layout-drawn")) == List.filled(3, "Your blocks Nothing sown yet")
   expect counts(tab, "#redraw") == [252, 243, 5, 0]
   tab.click("Undo")
   expect counts(tab, "#redraw .layout-drawn") == [79, 383, 38, 0]

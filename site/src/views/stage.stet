@@ -1,6 +1,7 @@
 // The stage stays in view while the story scrolls, and shows one trial.
 import icons { Icon }
 import office/findings { Verdict, YieldChart }
+import office/verdict { Harvest }
 import ../reader
 import ../rules/study { Trial, field_count }
 import ./drawing_pad { DrawingPad }
@@ -14,7 +15,11 @@ pub view Stage() {
     if reader.own.shows_soil() {
       <Trail/>
       <Caption/>
-      <Uncovered trial={reader.trial} has_verdict={reader.chapter.has_verdict}/>
+      <Uncovered
+        trial={reader.trial}
+        pooled={reader.pooled}
+        has_verdict={reader.chapter.has_verdict}
+      />
     } else {
       <Caption/>
       <div class="field"><Quarters/></div>
@@ -22,7 +27,8 @@ pub view Stage() {
   </aside>
 }
 
-view Uncovered(trial: Trial, has_verdict: Bool) {
+// `trial` is on the map, and `pooled` is judged. They're one harvest unless a report has several.
+view Uncovered(trial: Trial, pooled: Harvest, has_verdict: Bool) {
   // A small screen only shows the chart when it's asked for.
   var is_chart_open = false
 
@@ -34,7 +40,7 @@ view Uncovered(trial: Trial, has_verdict: Bool) {
   </div>
   <SoilKey terrain={trial.field.terrain}/>
   <div class="findings">
-    <Verdict harvest={trial.harvest} has_verdict={has_verdict}/>
+    <Verdict harvest={pooled} has_verdict={has_verdict}/>
     <button
       class="icon small"
       aria-label="Chart of yields"
@@ -44,29 +50,34 @@ view Uncovered(trial: Trial, has_verdict: Bool) {
       <Icon name={icons.chart_scatter}/>
     </button>
     <div class="drawer" class.open={@is_chart_open}>
-      <YieldChart harvest={trial.harvest} has_verdict={has_verdict}/>
+      <YieldChart harvest={pooled} has_verdict={has_verdict}/>
     </div>
   </div>
 }
 
 view Caption() {
   is_own = reader.chapter == :plant
+  (title, noun) = if reader.chapter == :pool { ("Report", "report") } else { ("Field", "field") }
 
   <header>
     <p class="caption">
       <b>
-        if is_own { "Your field" } else { "Field {reader.field_number + 1} of {field_count}" }
+        if is_own { "Your field" } else { "{title} {reader.field_number + 1} of {field_count}" }
       </b>
       " · {reader.layout.title(reader.cut)}"
     </p>
-    if reader.chapter.has_verdict and study.outcome_of(reader.trial.harvest) == :wrong {
+    if reader.chapter.has_verdict and study.outcome_of(reader.pooled) == :wrong {
       <span class="badge danger">"Fooled"</span>
     }
     if not is_own {
-      <button class="ghost icon small" aria-label="Previous field" on.click={reader.step_field(-1)}>
+      <button
+        class="ghost icon small"
+        aria-label="Previous {noun}"
+        on.click={reader.step_field(-1)}
+      >
         <Icon name={icons.chevron_left}/>
       </button>
-      <button class="ghost icon small" aria-label="Next field" on.click={reader.step_field(1)}>
+      <button class="ghost icon small" aria-label="Next {noun}" on.click={reader.step_field(1)}>
         <Icon name={icons.chevron_right}/>
       </button>
     }

@@ -4,7 +4,7 @@ import office/report
 import office/verdict { Harvest }
 import office/wheat { Wheat }
 import ../rules/story { Chapter }
-import ../steps { counts, fence_in, go_to, open_story, set_dials, yields }
+import ../steps { counts, fence_in, go_to, open_story, set_dials, step_on, yields }
 
 with test_tabs
 
@@ -294,7 +294,7 @@ test "in every chapter, subtracting the top two averages gives the stated lead" 
         expect text.ends_with("*") == (noise is some(width) and gap <= width.0)
       }
 
-      tab.click("Next field")
+      step_on(tab)
     }
   }
 }
@@ -333,6 +333,9 @@ fn expect_findings_of_the_plots(tab: BrowserTab, chapter: Chapter) {
 test "in each chapter, and at each setting of each dial, the findings follow from the plots alone" {
   set_time_limit(300s)
   tab = open_story()
+
+  // Only then are all of a report's plots on the map at once.
+  tab.click("1 field")
   for chapter in Chapter.all {
     go_to(tab, chapter)
     expect_findings_of_the_plots(tab, chapter)
