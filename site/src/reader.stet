@@ -22,6 +22,9 @@ pub var chapter = Chapter.plant
 pub var layout = Layout.quarters
 pub var field_number = 0
 
+// Which of a report's fields is on the map, counting from its first.
+pub var mapped = 0
+
 live patchy_fields = study.survey(story.patchy, story.seed)
 live orchard_fields = study.survey(story.orchard, story.seed)
 live wet_fields = study.survey(story.wet, story.seed)
@@ -33,7 +36,8 @@ live wet = Study { fields: @wet_fields, edge: story.usual_edge, draw: @draw }
 live made_up = Study { fields: @made_up_fields, edge: @own_edge, draw: @draw }
 
 pub live own_trial = @patchy.trial(design_of(:quarters), 0)
-pub live trial = study_of(@chapter.land).trial(design_of(@layout), @field_number)
+pub live field_numbers = study_of(@chapter.land).fields_of(@field_number, span_in(@chapter))
+pub live trial = study_of(@chapter.land).trial(design_of(@layout), @field_numbers[@mapped])
 
 pub live field_harvests =
   study_of(@chapter.land).harvests(design_of(@layout), @field_number, span_in(@chapter))
@@ -78,6 +82,7 @@ pub action harvest() {
 pub fn name_winner(wheat: Wheat) { @own.name_winner(wheat) }
 
 pub fn show(to: Chapter, wanted: Layout, number: Int) {
+  if to != @chapter or number != @field_number { @mapped = 0 }
   (@chapter, @layout, @field_number) = (to, wanted, number)
 }
 
@@ -99,8 +104,10 @@ pub fn turn_to(to: Chapter) {
 }
 
 pub fn step_field(step: Int) {
-  @field_number = (@field_number + step).floor_mod(field_count)
+  show(@chapter, @layout, (@field_number + step).floor_mod(field_count))
 }
+
+pub fn map_field(at: Int) { @mapped = at }
 
 pub fn recut(to: Cut) {
   @cut = to
@@ -114,7 +121,7 @@ pub fn reshuffle(to: Chapter, wanted: Layout) {
 }
 
 pub fn set_span(to: Span) {
-  @span = to
+  if to != @span { (@span, @mapped) = (to, 0) }
   turn_to(:pool)
 }
 

@@ -20,6 +20,12 @@ pub fn open_story() -> BrowserTab {
 
 pub fn go_to(tab: BrowserTab, chapter: Chapter) { tab.click("Go to {chapter.title}") }
 
+pub fn open_reports() -> BrowserTab {
+  tab = open_story()
+  go_to(tab, :pool)
+  tab
+}
+
 // The arrow goes by reports in the chapter that has them, and by fields elsewhere.
 pub fn step_on(tab: BrowserTab) { tab.click(css(".stage header [aria-label^=Next]")) }
 
@@ -42,6 +48,8 @@ pub fn set_dials(
 }
 
 pub fn caption(tab: BrowserTab) -> Text { tab.texts(css(".caption"))[0] }
+
+pub fn verdict(tab: BrowserTab) -> Text { tab.texts(css(".verdict"))[0] }
 
 // The numbers under the dots of the scores that are inside this selector.
 pub fn counts(tab: BrowserTab, within: Str) -> List<Int> {

@@ -31,7 +31,7 @@
 .track i { position: absolute; translate: -50% -50%; background: var(--wheat); transition: left .6s }
 .grain { width: .62em; height: .62em; border-radius: 50%; opacity: .6 }
 .mean { width: 4px; height: 1.5em; border-radius: 2px; box-shadow: 0 0 0 1px var(--panel) }
-.average { padding-right: .5em; font-variant-numeric: tabular-nums; text-align: right; white-space: nowrap }
+.average, .margin { padding-right: .5em; font-variant-numeric: tabular-nums; text-align: right; white-space: nowrap }
 .star { display: inline-block; width: .5em; margin-right: -.5em; text-align: center }
 
 /* A verdict that only sometimes wrapped would make the field jump. */

@@ -99,6 +99,33 @@ view Average(harvest: Harvest, wheat: Wheat, said: Report) {
   </b>
 }
 
+// These three are for a report's table, where each column's harvest is written up by itself.
+pub view AverageCell(harvest: Harvest, wheat: Wheat) {
+  if harvest.repeats() > 0 {
+    <Average harvest={harvest} wheat={wheat} said={report.of(harvest)}/>
+  } else {
+    <Dash/>
+  }
+}
+
+pub view NoiseCell(harvest: Harvest) {
+  live said = report.of(harvest)
+
+  if @said.margin is some(margin) {
+    <span class="margin">{written(margin, @said.places)}</span>
+  } else {
+    <Dash/>
+  }
+}
+
+pub view TableKey(pooled: Harvest) {
+  <p class="star-key">
+    if pooled.noise() is not none { "{star_key} in its column." }
+  </p>
+}
+
+view Dash() { <span class="margin" role="img" aria-label="none">"–"</span> }
+
 test "the axis has room for every plot, and for the whole band of noise" (
   yields: [u8; 32],
   is_blocked: Bool,

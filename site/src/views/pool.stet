@@ -4,9 +4,11 @@ import ./redraw
 
 pub view Pool() {
   <p>
-    "So the report that we send " <dfn>"pools"</dfn> " several fields, and judges all their blocks "
-    "as one trial. A " <dfn>"star"</dfn> " marks each wheat that no other leads by more than the "
-    "noise. Order from those. A lone star is a clear winner."
+    "You still have to order seed. So our report " <dfn>"pools"</dfn> " several fields, and judges "
+    "all their blocks as one trial. A "
+    <dfn>"star"</dfn>
+    " marks each wheat that no other leads by "
+    "more than the noise, and a lone star wins. Pick a field in the table to see it on the map."
   </p>
   <p>
     "From one field, our surveyor gets {redraw.to_match} right winners. How many fields do your "

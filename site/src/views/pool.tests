@@ -1,15 +1,7 @@
-import test_tabs { BrowserTab, css }
-import ../steps { caption, counts, fence_in, go_to, open_story }
+import test_tabs { css }
+import ../steps { caption, counts, fence_in, go_to, open_reports, open_story, verdict }
 
 with test_tabs
-
-fn open_reports() -> BrowserTab {
-  tab = open_story()
-  go_to(tab, :pool)
-  tab
-}
-
-fn verdict(tab: BrowserTab) -> Text { tab.texts(css(".verdict"))[0] }
 
 test "the chapter opens on a report of four fields, and the verdict follows their number" {
   set_time_limit(120s)

@@ -8,6 +8,7 @@ import ./drawing_pad { DrawingPad }
 import ./plots { Fences, Plots }
 import ./quarters { Quarters }
 import ./soil_map { SoilKey, SoilMap }
+import ./summary { Summary }
 import ./trail { Trail }
 
 pub view Stage() {
@@ -29,8 +30,9 @@ pub view Stage() {
 
 // `trial` is on the map, and `pooled` is judged. They're one harvest unless a report has several.
 view Uncovered(trial: Trial, pooled: Harvest, has_verdict: Bool) {
-  // A small screen only shows the chart when it's asked for.
+  // A small screen only shows the chart, or a report's table, when it's asked for.
   var is_chart_open = false
+  live has_table = reader.chapter == :pool
 
   <div class="field">
     <SoilMap terrain={trial.field.terrain}/>
@@ -43,14 +45,14 @@ view Uncovered(trial: Trial, pooled: Harvest, has_verdict: Bool) {
     <Verdict harvest={pooled} has_verdict={has_verdict}/>
     <button
       class="icon small"
-      aria-label="Chart of yields"
+      aria-label={if @has_table { "Table of yields" } else { "Chart of yields" }}
       aria-expanded={@is_chart_open}
       on.click={@is_chart_open = not @is_chart_open}
     >
-      <Icon name={icons.chart_scatter}/>
+      <Icon name={if @has_table { icons.sheet } else { icons.chart_scatter }}/>
     </button>
     <div class="drawer" class.open={@is_chart_open}>
-      <YieldChart harvest={pooled} has_verdict={has_verdict}/>
+      if @has_table { <Summary/> } else { <YieldChart harvest={pooled} has_verdict={has_verdict}/> }
     </div>
   </div>
 }
@@ -65,6 +67,7 @@ view Caption() {
         if is_own { "Your field" } else { "{title} {reader.field_number + 1} of {field_count}" }
       </b>
       " · {reader.layout.title(reader.cut)}"
+      if reader.chapter == :pool { " · Field {reader.field_numbers[reader.mapped] + 1}" }
     </p>
     if reader.chapter.has_verdict and study.outcome_of(reader.pooled) == :wrong {
       <span class="badge danger">"Fooled"</span>

@@ -267,13 +267,17 @@ fn figures_in(words: Str) -> List<(Int, Int)> {
   })
 }
 
+// The figures that go with the verdict are in the chart, or in the last column of a report's table.
+const judged = css(".chart .average, td:last-child .average")
+const judged_noise = css(".chart + .star-key, td:last-child .margin")
+
 test "in every chapter, subtracting the top two averages gives the stated lead" {
   set_time_limit(300s)
   tab = open_story()
   for chapter in Chapter.all[1..] {
     go_to(tab, chapter)
     for _ in 0..8 {
-      averages = figures_in(tab.texts(css(".average")).join(" ")).sorted()
+      averages = figures_in(tab.texts(judged).join(" ")).sorted()
       said = tab.texts(css(".verdict"))[0]
       stated = figures_in(said)
       if said.contains("leads by") {
@@ -287,9 +291,9 @@ test "in every chapter, subtracting the top two averages gives the stated lead" 
       }
 
       // The key gives the noise even after a tie, so she can always check the stars.
-      noise = figures_in(tab.texts(css(".star-key"))[0]).first()
+      noise = figures_in(tab.texts(judged_noise)[0]).first()
       expect (noise is not none) == chapter.has_verdict
-      for text in tab.texts(css(".average")) {
+      for text in tab.texts(judged) {
         gap = averages[3].0 - figures_in(text)[0].0
         expect text.ends_with("*") == (noise is some(width) and gap <= width.0)
       }
@@ -324,10 +328,10 @@ fn expect_findings_of_the_plots(tab: BrowserTab, chapter: Chapter) {
   for wheat in Wheat.all {
     figure = written(report.average_of(harvest, wheat, said.places), said.places)
     star = if said.stars.has(wheat) { "*" } else { "" }
-    expect tab.texts(css(".wheat-{wheat.name} .average")) == ["{figure}{star}"]
+    expect tab.texts(judged)[Int(wheat)] == "{figure}{star}"
   }
 
-  expect (tab.count(css(".chart .noise")) == 1) == chapter.has_verdict
+  expect (tab.count(css(".chart .noise, td:last-child .margin")) == 1) == chapter.has_verdict
 }
 
 test "in each chapter, and at each setting of each dial, the findings follow from the plots alone" {
