@@ -31,14 +31,20 @@ pub view Ending() {
       <p>
         "The office, the wheats and the fields are made up. A plot's yield is its wheat's true yield, "
         "plus its soil, plus a little luck. The layouts in a chapter all get the same {field_count} "
-        "fields, with the same soil and luck in each spot. Real varieties also differ in how they "
-        "take a soil or a season, which is why real trials run at many sites for several years."
+        "fields, with the same soil and luck in each spot."
       </p>
       <p>
         "The noise is the least significant difference at 5%, from an analysis of variance that "
         "allows for any blocks. A wheat wins only if it leads every other by more than that, and has "
         "at least four plots, so it takes four blocks to name a winner. The verdict never "
         "sees the soil or the true yields."
+      </p>
+      <p>
+        "A report pools its fields by treating all their blocks as one trial, with one set of "
+        "averages and one noise. Report 7 has field 7 and those that follow, and field 1 follows "
+        "field {field_count}. So neighboring reports share fields, and aren't independent trials. "
+        "Real wheats, unlike ours, don't rank alike everywhere. They differ in how they take a soil "
+        "or a season, which is why real trials run at many sites for several years."
       </p>
     </details>
   </footer>

@@ -58,3 +58,16 @@ test "one block in each field takes four fields to name a winner, and a report c
   expect caption(tab).starts_with("Report 326 of 500") and tab.is_visible("Fooled")
   expect verdict(tab) == "Amber wins Amber leads by 5.90 bushels, beyond the noise of 5.86."
 }
+
+test "the closing note says how fields are pooled, and what pooling leaves out" {
+  set_time_limit(120s)
+  tab = open_story()
+  tab.click(css("summary"))
+  for words in [
+    "treating all their blocks as one trial",
+    "neighboring reports share fields",
+    "Real wheats, unlike ours, don't rank alike everywhere",
+  ] {
+    expect tab.has_text(css(".ending details"), words)
+  }
+}
