@@ -32,6 +32,31 @@ pub proof fn averages_keep_their_order(one: Int, other: Int, plots: Int, places:
   }
 }
 
+// Over 40 plots, one tenth more in a total still adds 2.5 to the third place of its average. That's
+// more than three roundings can hide.
+pub proof fn three_places_part_any_totals(one: Int, other: Int, plots: Int) {
+  claim if one < other
+      and 1 <= plots <= 40
+      and average(one, plots, 3) returns less
+      and average(other, plots, 3) returns more {
+    less < more
+  } by {
+    cases plots
+  }
+}
+
+pub proof fn three_places_show_the_true_side(top: Int, other: Int, noise: Int, plots: Int) {
+  claim if 1 <= plots <= 40
+      and average(top, plots, 3) returns high
+      and average(other, plots, 3) returns low
+      and average(noise, plots, 3) returns margin {
+    (if top - other > noise { high - low > margin })
+      and (if top - other < noise { high - low < margin })
+  } by {
+    cases plots
+  }
+}
+
 // Puts the point into a whole number of the last decimal place.
 pub fn written(amount: Int, places: Places) -> Text {
   (F64(amount) / F64(per_tenth(places) * 10)).to_fixed(places)

@@ -36,13 +36,12 @@ pub fn of(harvest: Harvest) -> Report {
   claim (result.running is not none)
     == (harvest.replicates.size >= 4 and result.headline == "No clear winner")
 
-  // With up to five full fields, a grower who subtracts the printed figures gets the same stars.
+  // With up to five full fields, a grower who subtracts from the top average gets the same stars.
   claim every wheat: Wheat {
-    if harvest.replicates.size <= 40 and result.margin is some(margin) {
-      result.stars.has(wheat) == every other: Wheat {
-        average_of(harvest, other, result.places) - average_of(harvest, wheat, result.places)
-          <= margin
-      }
+    if harvest.replicates.size <= 40
+        and result.margin is some(margin)
+        and gap_to_top(harvest, harvest.total(wheat), result.places) returns gap {
+      result.stars.has(wheat) == (gap <= margin)
     }
   }
 
@@ -55,6 +54,9 @@ pub fn of(harvest: Harvest) -> Report {
         and lead_of(harvest, leader, result.places) returns lead {
       lead > 0 and (lead > margin) == harvest.is_clear_winner(leader)
     }
+  } by {
+    verdict.only_a_winner_clears_the_band(harvest, leader)
+    prove any other: Wheat { harvest.total(other) == harvest.second_total() }
   }
 
   headline = if harvest.winner() is some(wheat) { "{wheat.title} wins" } else { "No clear winner" }
@@ -125,6 +127,21 @@ pub fn average_of(harvest: Harvest, wheat: Wheat, places: Places) -> Int {
 
 // What a grower gets by subtracting the average of this total from the top one, as they're printed.
 fn gap_to_top(harvest: Harvest, total: Int, places: Places) -> Int {
+  spec top = average(total, harvest.repeats(), places) + result
+  claim any wheat: Wheat { average_of(harvest, wheat, places) == top }
+  claim every wheat: Wheat {
+    if harvest.replicates.size > 0 and average_of(harvest, wheat, places) returns printed {
+      printed <= top
+    }
+  } by {
+    figures.averages_keep_their_order(
+      harvest.total(wheat),
+      harvest.top_total(),
+      harvest.repeats(),
+      places,
+    )
+  }
+
   plots = harvest.repeats()
   average(harvest.top_total(), plots, places) - average(total, plots, places)
 }
@@ -164,23 +181,54 @@ fn margin_of(harvest: Harvest, noise: Size, places: Places) -> Int {
   }
 }
 
+// Whether a wheat's printed gap to the top is on its true side of the printed noise.
+fn shows_true_side(harvest: Harvest, wheat: Wheat, noise: Size, places: Places) -> Bool {
+  claim if result { agrees_with_noise(harvest, wheat, noise, places) }
+
+  behind = harvest.top_total() - harvest.total(wheat)
+  gap = gap_to_top(harvest, harvest.total(wheat), places)
+  margin = margin_of(harvest, noise, places)
+  if behind == noise { places >= 2 } else if behind > noise { gap > margin } else { gap < margin }
+}
+
+// A wheat's printed gap is over, under or level with the printed noise just as its true gap is.
+spec fn agrees_with_noise(harvest: Harvest, wheat: Wheat, noise: Size, places: Places) -> Bool {
+  if gap_to_top(harvest, harvest.total(wheat), places) returns gap
+      and margin_of(harvest, noise, places) returns margin {
+    behind = harvest.top_total() - harvest.total(wheat)
+    (gap > margin) == (behind > noise) and (gap < margin) == (behind < noise)
+  }
+}
+
 // Whether these places show any lead above zero, and every gap on its true side of any noise.
 fn are_enough(harvest: Harvest, noise: Size?, places: Places) -> Bool {
   if harvest.leader() is some(leader) and lead_of(harvest, leader, places) <= 0 { return false }
   width = noise else return true
-  margin = margin_of(harvest, width, places)
-  Wheat.all.all(wheat => {
-    behind = harvest.top_total() - harvest.total(wheat)
-    gap = gap_to_top(harvest, harvest.total(wheat), places)
-    if behind == width { places >= 2 } else if behind > width { gap > margin } else { gap < margin }
-  })
+  Wheat.all.all(wheat => shows_true_side(harvest, wheat, width, places))
 }
 
 // A close call gets more decimal places, so that the figures bear the words out.
 fn places_for(harvest: Harvest, noise: Size?) -> Places {
-  // Three are enough for up to five full fields.
-  claim if 1 <= harvest.replicates.size <= 40 and are_enough(harvest, noise, result) returns shows {
-    shows
+  claim every leader: Wheat {
+    if 1 <= harvest.replicates.size <= 40
+        and harvest.is_on_top(leader)
+        and lead_of(harvest, leader, result) returns lead {
+      lead > 0
+    }
+  } by {
+    figures.three_places_part_any_totals(
+      harvest.second_total(),
+      harvest.top_total(),
+      harvest.repeats(),
+    )
+  }
+
+  claim every wheat: Wheat {
+    if 1 <= harvest.replicates.size <= 40 and noise is some(width) {
+      agrees_with_noise(harvest, wheat, width, result)
+    }
+  } by {
+    three_places_are_enough(harvest, wheat, noise else 0)
   }
 
   for places in 1..=2 {
@@ -188,4 +236,15 @@ fn places_for(harvest: Harvest, noise: Size?) -> Places {
   }
 
   3
+}
+
+proof fn three_places_are_enough(harvest: Harvest, wheat: Wheat, noise: Size) {
+  claim if 1 <= harvest.replicates.size <= 40 { agrees_with_noise(harvest, wheat, noise, 3) } by {
+    spec (top, total, plots) = (harvest.top_total(), harvest.total(wheat), harvest.repeats())
+    figures.three_places_show_the_true_side(top, total, noise, plots)
+    if Wheat.all.any(other => harvest.total(other) == top - noise) {
+      figures.three_places_part_any_totals(total, top - noise, plots)
+      figures.three_places_part_any_totals(top - noise, total, plots)
+    }
+  }
 }

@@ -12,14 +12,25 @@ pub fn Harvest.pooled(harvests: [Harvest]) -> Harvest {
   claim result.replicates == harvests.flat_map(harvest => harvest.replicates)
   claim result.is_blocked == every harvest in harvests { harvest.is_blocked }
 
-  // No grain is lost, made up or booked to another wheat.
-  claim every wheat: Wheat {
-    result.total(wheat) == harvests.sum(harvest => harvest.total(wheat))
-  }
-
   Harvest {
     replicates: harvests.flat_map(harvest => harvest.replicates),
     is_blocked: harvests.all(harvest => harvest.is_blocked),
+  }
+}
+
+// No grain is lost, made up or booked to another wheat.
+pub proof fn pooling_keeps_the_grain(harvests: [Harvest], wheat: Wheat) {
+  claim if Harvest.pooled(harvests) returns pooled and pooled.total(wheat) returns total {
+    total
+      == harvests.sum(harvest => harvest.replicates.sum(yields => yields.get(Int(wheat)) else 0))
+  } by {
+    spec pieces = harvests.map(harvest => harvest.replicates)
+    flat_map_same(pieces, piece => piece, harvests, harvest => harvest.replicates)
+    sum_by_pieces(
+      harvests.flat_map(harvest => harvest.replicates),
+      pieces,
+      yields => yields.get(Int(wheat)) else 0,
+    )
   }
 }
 

@@ -108,7 +108,7 @@ pub fn Study.outcomes(self, design: Design, span: Span = 1) -> List<Outcome> {
   // No design skips a report, or gets one twice.
   claim result.size == @fields.size
   claim every report, outcome in result {
-    outcome == outcome_of(Harvest.pooled(@harvests(design, report, span)))
+    if @harvests(design, report, span) returns sown { outcome == outcome_of(Harvest.pooled(sown)) }
   }
 
   claim every number, outcome in result {
@@ -118,6 +118,8 @@ pub fn Study.outcomes(self, design: Design, span: Span = 1) -> List<Outcome> {
   // Neighboring reports share fields, so each is harvested just once.
   harvests = List.filled_by(@fields.size, number => @trial(design, number).harvest)
   List.filled_by(@fields.size, report => {
-    outcome_of(Harvest.pooled(@fields_of(report, span).map(number => harvests[number])))
+    own = @fields_of(report, span).map(number => harvests[number])
+    prove if @harvests(design, report, span) returns sown { identical(own, sown) }
+    outcome_of(Harvest.pooled(own))
   })
 }
