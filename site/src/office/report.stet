@@ -173,6 +173,14 @@ fn lead_of(harvest: Harvest, leader: Wheat, places: Places) -> Int {
 
 // Rounding could part the noise from a gap that equals it, so then it's printed as that gap.
 fn margin_of(harvest: Harvest, noise: Size, places: Places) -> Int {
+  spec is_level = any wheat: Wheat { harvest.top_total() - harvest.total(wheat) == noise }
+  claim if not is_level { result == average(noise, harvest.repeats(), places) }
+  claim every wheat: Wheat {
+    if harvest.top_total() - harvest.total(wheat) == noise {
+      result == gap_to_top(harvest, harvest.total(wheat), places)
+    }
+  }
+
   cutoff = harvest.top_total() - noise
   if Wheat.all.any(wheat => harvest.total(wheat) == cutoff) {
     gap_to_top(harvest, cutoff, places)
