@@ -19,7 +19,7 @@ It's written in Stet and needs no server. Stet's pages are experimental, and thi
 - Only tested: that the shuffles are fair, and that each block and each trial is shuffled by itself.
 
 **Competing layouts are tested on the same soils.**
-- Proved: in a study, every layout gets one trial on each field, and trials with the same number are harvested from the same soil and the same luck.
+- Proved: in a study, every layout gets one outcome for each field, and trials with the same number are harvested from the same soil and the same luck.
 - Proved: a plot yields its wheat's true yield, plus the average soil and luck of its own ground. No other ground or wheat has a say. A wheat's total is the sum of its own plots.
 - Checked by the compiler: package.stet lets only study.stet grow a field from a seed, and only reader.stet ask it for the 500.
 - Only tested: that the page gives a chapter's layouts one study, and how patches, orchards and streaks become soil.
@@ -27,22 +27,26 @@ It's written in Stet and needs no server. Stet's pages are experimental, and thi
 **The verdict uses only harvested yields, and there's no clear winner when differences are within the estimated noise.**
 - A winner needs four plots of each wheat, so four blocks. With fewer, the page says so and draws no band of noise, and the trial scores as unclear. The chapters that go by face value name the wheat on top all the same.
 - Proved: the noise, the verdict and its words depend only on the yields, and on whether they grew in blocks. A harvest counts as blocked exactly when it was sown in blocks.
-- Checked by the compiler: the verdict, its words, its view and the chart are in site/src/office. package.stet lets that folder import nothing from the rest of the page, and read nothing from the browser, so they know only what they're handed. It also stops the layouts from calling the code that knows the soil, the true yields or which wheat is best. It can't limit who reads a constant, so none of those is one.
-- Only tested: that the stage hands them just the harvest on its plots, and whether the chapter goes by face value. That's read back in each chapter, and at each setting of each dial.
+- Checked by the compiler: the verdict, its words, its view, the chart and each figure of a report's table are in site/src/office. package.stet lets that folder import nothing from the rest of the page, and read nothing from the browser, so they know only what they're handed. It also stops the layouts from calling the code that knows the soil, the true yields or which wheat is best. It can't limit who reads a constant, so none of those is one.
+- Only tested: that the stage hands them just the harvest on its plots, and whether the chapter goes by face value. That's read back in each chapter, at each setting of each dial, and in each column of a report.
 - Proved: the headline says that a wheat wins exactly when it leads every other by more than the noise, and otherwise says "No clear winner". No wheat wins on a tie, or with fewer than four plots. The earlier chapters' headline names the wheat that's on top, or a tie.
 - Proved: the total at which the band of noise starts is the second highest, and a wheat passes that by more than the noise exactly when it wins.
-- Only tested: the size of the noise, which is the least significant difference at 5%. The proofs would hold for any size. It's compared with a textbook analysis of variance, for four to eight plots of each wheat, with Student's t worked out afresh. Among equal wheats that are shuffled over a full field, it lets a winner through in under 5% of trials. Four blocks can still be fooled: on the strongest orchard, at an edge of 1, four squares name a wrong winner in 19 trials of 500.
+- Only tested: the size of the noise, which is the least significant difference at 5%. The proofs would hold for any size. It's compared with a textbook analysis of variance, for four to eight plots of each wheat and for up to 40 pooled blocks, with Student's t worked out afresh. Among equal wheats that are shuffled over a full field, it lets a winner through in under 5% of trials. Four blocks can still be fooled: on the strongest orchard, at an edge of 1, four squares name a wrong winner in 19 trials of 500.
 
 **Wherever there's a noise, a wheat is starred exactly when no other leads it by more than that. It wins exactly when it alone is starred.**
 - With no clear winner, the verdict names the starred wheats as still in the running. At face value, or below four blocks, there are no stars and no such sentence.
+- Proved: both rules, for the stars that come with a verdict. A wheat without a star yielded less than each that has one. There are no stars at face value or below four blocks, and a verdict has the extra sentence exactly when there's a noise and no winner.
+- Only tested: the names in that sentence, and that the chart and the table draw those stars.
 
 **A report uses each harvested plot of its own fields once, and nothing else. Competing layouts get the same fields.**
 - In "One field is not enough", a report has one to five fields, and is judged as one trial of all their blocks. There are always 500 reports. Report 7 has field 7 and those that follow, and field 1 follows field 500. Every other chapter goes by single fields.
+- Proved: a report's fields follow one another, none comes twice, and they don't depend on the layout. Each is sown and harvested just as it is by itself. Pooling joins their blocks and nothing else, so a wheat's total is the sum of its plots in them. A report's outcome is that of the pooled harvest, and with one field it's that field's own.
+- Only tested: that the page asks for the report and the number of fields that she chose, and that the table and the map show those fields.
 
 **Subtracting the printed figures never contradicts a star or the words.**
 - The stated lead is the difference of the printed averages. Figures take the fewest decimal places, three at most, that show any lead above zero and each wheat's gap to the top average on its true side of the noise, also after a tie. A gap that equals the noise takes at least two, and the noise is printed as the same figure. Each column of a report's table has its own places. Rounding never decides a verdict or a star.
-- Proved: an average is rounded to the nearest, and the lead is the difference of the top two once they're rounded. With up to eight plots of each wheat, which is all that the field holds, that lead is above zero, and is over, under or level with the printed noise just as the true lead is.
-- Only tested: how many places are chosen, and that the sentence and the chart write out those numbers with the right words.
+- Proved: an average is rounded to the nearest, and so is the noise unless a gap equals it. The lead is the difference of the top two averages once they're rounded. With up to 40 plots of each wheat, which is all that five fields hold, that lead is above zero, and each wheat's gap to the top is over, under or level with the printed noise just as its true gap is. So a wheat is starred exactly when its printed gap is no more than the printed noise, and wins exactly when its printed lead is more.
+- Only tested: that the places are the fewest, and that the sentence, the chart and the table write out those numbers with the right words.
 
 **A trial is scored against the truly best wheat.**
 - Proved: the best wheat has the highest true yield. A trial is marked right exactly when that wheat wins, and wrong exactly when another does. With no winner, it leans right exactly when the best wheat is on top. At face value, it's right exactly when the best wheat is on top.
@@ -57,7 +61,7 @@ It's written in Stet and needs no server. Stet's pages are experimental, and thi
 - Proved: her trial starts with the soil hidden, and allows it to show exactly when she has harvested and then named a wheat. Arranging, harvesting and naming each change nothing else. She can't rearrange after the harvest, or change her pick.
 - Only tested: that the page goes by this, for the soil and for the rest of the story.
 
-Nothing that's drawn is proved, and nor is what reader.stet and drawing.stet hand to the rules. Page tests read back the plots, fences, chart, verdicts and scores.
+Nothing that's drawn is proved, and nor is what reader.stet and drawing.stet hand to the rules. Page tests read back the plots, fences, chart, table, verdicts and scores.
 
 The proofs are about calls that return. Some indexes and sums are only checked as the page runs, such as that a field has soil for every cell, and that the table of t is long enough. The claims also take the grid's rows and columns, and the four true yields, as the code defines them.
 
@@ -68,13 +72,14 @@ The proofs are about calls that return. Some indexes and sums are only checked a
 - The first field was chosen to make each chapter's point for the wheats as they start, and the story admits that it's an awkward one. The other 499 weren't chosen. The orchard's two chapters open on the first field that fools her pattern.
 - Until the chapter on noise, a trial is scored only by which wheat is on top. A tie counts as the best wheat not being on top.
 - The fields and the best wheat are the same on every visit, and a reload starts the story over.
-- Where she can draw, T takes the focus to Undo among the drawing tools, and P takes it back to the plot that she left. Her blocks, her draft and the chapter stay as they were. In the last chapter the tools float over the page while they have the focus. A touch screen names the keys only once one is used.
+- Where she can draw, T takes the focus to Undo among the drawing tools, and P takes it back to the plot that she left. Her blocks, her draft and the chapter stay as they were. In the last two chapters the tools float over the page while they have the focus. Among the reports the keys work whichever layout is shown, and P brings her blocks back. A touch screen names the keys only once one is used.
+- The chart's key gives the noise, so that she can check the stars after a tie too.
 - Below four blocks no lead is stated, so the averages keep one decimal place.
-- A report's first field is on the map until she picks another's heading. Another report, another number of fields or another chapter goes back to the first, and another layout doesn't.
+- A report's first field is on the map until she picks another's heading. Another report, another number of fields or another chapter goes back to the first, and another layout doesn't. The caption ends with that field. On a small screen the open table covers the map, as the chart does.
 - Her blocks, and nothing else, are saved in the browser and shared by its tabs. Undo goes back no further than a reload, or another tab's change. There's no Redo.
 
 ## The code
 
-site/src/office has all that's concluded from a harvest, from the verdict's claims to its chart. It can't open the page, so its views are tested in views/stage.tests. site/src/rules has the other rules and claims, and no vars or views. The layouts' lemmas are in its folder proofs. reader.stet and drawing.stet have the state, and site/src/views draws it.
+site/src/office has all that's concluded from a harvest, from the verdict's claims to its chart. It can't open the page, so its views are tested in views/stage.tests and views/summary.tests. The frame of a report's table is in views/summary.stet, since extra/data_table uses the browser, which the office may not. site/src/rules has the other rules and claims, and no vars or views. The layouts' lemmas are in its folder proofs. reader.stet and drawing.stet have the state, and site/src/views draws it.
 
 Of Stet's parts, it uses the look, extra/sortable, extra/data_table, extra/undo, icons, shortcuts and tooltips. It leaves two that might have fit. widgets/tabs shows one panel at a time, and rival layouts' scores have to be seen together. extra/sortable/dragging waits for a finger to rest and then carries one thing, while drawing a block has to start at once and gather several. The keys are named in plain `<kbd>` tags, since the shortcuts' KeyCaps asks the browser which platform it's on, and these keys are the same on all.
