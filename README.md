@@ -44,7 +44,7 @@ It's written in Stet and needs no server. Stet's pages are experimental, and thi
 - Only tested: that the page asks for the report and the number of fields that she chose, and that the table and the map show those fields.
 
 **Subtracting the printed figures never contradicts a star or the words.**
-- The stated lead is the difference of the printed averages. Figures take the fewest decimal places, from one to three in bushels and from two to four in tonnes, that show any lead above zero and each wheat's gap to the top average on its true side of the noise, also after a tie. A gap that equals the noise takes at least two, and the noise is printed as the same figure. Each column of a report's table has its own places. Rounding never decides a verdict or a star.
+- The stated lead is the difference of the printed averages. Figures take the fewest decimal places, from one to three in bushels and from two to four in tonnes, that show any lead above zero and each wheat's gap to the top average on its true side of the noise, also after a tie. A gap that equals the noise takes at least two in bushels and three in tonnes, and the noise is printed as the same figure. Each column of a report's table has its own places. Rounding never decides a verdict or a star.
 - Proved: an average is rounded to the nearest, and so is the noise unless a gap equals it. The lead is the difference of the top two averages once they're rounded. With up to 40 plots of each wheat, which is all that five fields hold, that lead is above zero, and each wheat's gap to the top is over, under or level with the printed noise just as its true gap is. So a wheat is starred exactly when its printed gap is no more than the printed noise, and wins exactly when its printed lead is more.
 - Only tested: that the places are the fewest, and that the sentence, the chart and the table write out those numbers with the right words.
 
@@ -79,7 +79,7 @@ The proofs are about calls that return. Some indexes and sums are only checked a
 - Where she can draw, T takes the focus to Undo among the drawing tools, and P takes it back to the plot that she left. Her blocks, her draft and the chapter stay as they were. In the last two chapters the tools float over the page while they have the focus. Among the reports the keys work whichever layout is shown, and P brings her blocks back. A touch screen names the keys only once one is used.
 - The chart's key gives the noise, so that she can check the stars after a tie too.
 - Below four blocks no lead is stated, so the averages keep their usual decimal places.
-- The closest calls take four places in tonnes, since three could print a gap on the wrong side of the noise. A gap that equals the noise needs no more than the usual two.
+- The closest calls take four places in tonnes, since three could print a gap on the wrong side of the noise. Every step of that rule is one place further on than in bushels.
 - A plot's tag and her first trial's table always have the usual places. Each figure is converted by itself, so in tonnes a row of that table can add up 0.01 out, and two plots that differ can have the same tag.
 - The chart keeps its ends in either unit, so only its marks move.
 - A report's first field is on the map until she picks another's heading. Another report, another number of fields or another chapter goes back to the first, and another layout doesn't. The caption ends with that field. On a small screen the open table covers the map, as the chart does.

@@ -31,7 +31,7 @@ fn Axis.percent(self, bushels: F64) -> F64 {
 }
 
 fn report_on(harvest: Harvest, has_verdict: Bool) -> Report {
-  if has_verdict { report.of(harvest) } else { report.at_face_value(harvest) }
+  if has_verdict { report.of(harvest, :bushels) } else { report.at_face_value(harvest, :bushels) }
 }
 
 pub view Verdict(harvest: Harvest, has_verdict: Bool) {
@@ -92,7 +92,7 @@ const star_key = "* Still in the running: no wheat leads it by more than the noi
 
 view Average(harvest: Harvest, wheat: Wheat, said: Report) {
   <b class="average">
-    {written(report.average_of(harvest, wheat, said.places), said.places)}
+    {written(report.average_of(harvest, wheat, said.unit, said.places), said.places)}
     if said.stars.has(wheat) {
       <span class="star" role="img" aria-label="still in the running">"*"</span>
     }
@@ -102,14 +102,14 @@ view Average(harvest: Harvest, wheat: Wheat, said: Report) {
 // These three are for a report's table, where each column's harvest is written up by itself.
 pub view AverageCell(harvest: Harvest, wheat: Wheat) {
   if harvest.repeats() > 0 {
-    <Average harvest={harvest} wheat={wheat} said={report.of(harvest)}/>
+    <Average harvest={harvest} wheat={wheat} said={report.of(harvest, :bushels)}/>
   } else {
     <Dash/>
   }
 }
 
 pub view NoiseCell(harvest: Harvest) {
-  live said = report.of(harvest)
+  live said = report.of(harvest, :bushels)
 
   if @said.margin is some(margin) {
     <span class="margin">{written(margin, @said.places)}</span>

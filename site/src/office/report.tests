@@ -1,5 +1,5 @@
-fn said_of(replicates: List<List<Int>>) -> Text {
-  report = of(Harvest { replicates, is_blocked: false })
+fn said_of(replicates: List<List<Int>>, unit: Unit = :bushels) -> Text {
+  report = of(Harvest { replicates, is_blocked: false }, unit)
   "{report.headline}. {report.reason}"
 }
 
@@ -44,20 +44,26 @@ test "with no clear winner, a report names the wheats that are still in the runn
   )
 
   harvest = Harvest { replicates: twice([yields, yields.map(one => one + 20)]), is_blocked: false }
-  expect of(harvest).running == running
+  expect of(harvest, each(:bushels, :tonnes)).running == running
 }
 
 test "at face value, any lead will do" {
   ahead = Harvest { replicates: [[600, 610, 500, 400], [620, 630, 520, 420]], is_blocked: false }
-  expect at_face_value(ahead)
-    == Report { headline: "Bluejay is on top", reason: "It leads by 1.0 bushels." }
-  expect at_face_value(Harvest { replicates: [[1, 7, 1, 7]], is_blocked: false })
-    == Report { headline: "A tie", reason: "The top wheats yielded the same." }
+  (unit, places, reason) = each(
+    (Unit.bushels, 1, "It leads by 1.0 bushels."),
+    (Unit.tonnes, 2, "It leads by 0.07 tonnes."),
+  )
+
+  expect at_face_value(ahead, unit)
+    == Report { headline: "Bluejay is on top", reason, unit, places }
+  expect at_face_value(Harvest { replicates: [[1, 7, 1, 7]], is_blocked: false }, unit)
+    == Report { headline: "A tie", reason: "The top wheats yielded the same.", unit, places }
 }
 
 // An average by long division, with the half rounded up. It shares no code with the report.
-fn divided(tenths: Int, plots: Int, places: Int) -> Int {
-  longer = (tenths * 10.pow(places)).floor_div(plots)
+fn divided(tenths: Int, plots: Int, unit: Unit, places: Int) -> Int {
+  millionths = tenths * (if unit == :tonnes { 6725 } else { 100_000 })
+  longer = millionths.floor_div(plots).floor_div(10.pow(5 - places))
   longer.floor_div(10) + (if longer.floor_mod(10) >= 5 { 1 } else { 0 })
 }
 
@@ -68,19 +74,20 @@ fn with_point(digits: Int, places: Int) -> Text {
 fn side_of(amount: Int, line: Int) -> Int { (amount - line).clamp(-1, 1) }
 
 // The figures that a report should have, worked out slowly from the rule in README.md.
-fn expect_figures(harvest: Harvest, said: Report, noise: Int?) {
+fn expect_figures(harvest: Harvest, unit: Unit, said: Report, noise: Int?) {
   plots = harvest.replicates.size
   totals = [0, 1, 2, 3].map(at => harvest.replicates.sum(row => row[at]))
   true_gaps = totals.map(total => totals.sorted()[3] - total)
   has_lead = true_gaps.sorted()[1] > 0
   level = true_gaps.find_where(gap => gap == noise)
-  for places in (if level is none { 1 } else { 2 })..=3 {
-    averages = totals.map(total => divided(total, plots, places))
+  (fewest, most, word) = if unit == :tonnes { (2, 4, "tonnes") } else { (1, 3, "bushels") }
+  for places in (if level is none { fewest } else { fewest + 1 })..=most {
+    averages = totals.map(total => divided(total, plots, unit, places))
     gaps = averages.map(printed => averages.sorted()[3] - printed)
     lead = gaps.sorted()[1]
     if has_lead and lead == 0 { continue }
     if noise is some(width) {
-      margin = if level is some(at) { gaps[at] } else { divided(width, plots, places) }
+      margin = if level is some(at) { gaps[at] } else { divided(width, plots, unit, places) }
       if gaps.map(gap => side_of(gap, margin)) != true_gaps.map(gap => side_of(gap, width)) {
         continue
       }
@@ -91,13 +98,13 @@ fn expect_figures(harvest: Harvest, said: Report, noise: Int?) {
       expect said.reason.ends_with("the noise of {with_point(margin, places)}.") == has_lead
     }
 
-    expect said.reason.contains("leads by {with_point(lead, places)} bushels") == has_lead
+    expect said.reason.contains("leads by {with_point(lead, places)} {word}") == has_lead
     expect said.places == places
-    expect Wheat.all.map(wheat => average_of(harvest, wheat, said.places)) == averages
+    expect Wheat.all.map(wheat => average_of(harvest, wheat, said.unit, said.places)) == averages
     return
   }
 
-  panic("three places are always enough")
+  panic("{most} places are always enough")
 }
 
 test "the figures bear out the headline, however close the call" (
@@ -120,13 +127,14 @@ test "the figures bear out the headline, however close the call" (
   if lead <= 0 { return }
 
   harvest = Harvest { replicates, is_blocked }
-  report = of(harvest)
-  expect_figures(harvest, report, noise)
+  (unit, rate, half_place) = each((Unit.bushels, 1.0, 0.0501), (Unit.tonnes, 0.06725, 0.00501))
+  report = of(harvest, unit)
+  expect_figures(harvest, unit, report, noise)
   numbers = report.reason.split(' ')
     .list()
     .filter_map(word => (word.strip_suffix(".") else word).to_float())
   [gap, margin] = numbers else panic("{report.reason} should have two figures")
-  expect margin.is_near(F64(noise) / F64(repeats * 10), 0.0501)
+  expect margin.is_near(F64(noise) / F64(repeats * 10) * rate, half_place)
   if past_noise > 0 {
     expect report.headline == "{leader.title} wins"
       and report.reason.contains("beyond")
@@ -144,8 +152,10 @@ test "a wheat that's said to lead is given a lead above zero, however the averag
   replicates[0] = List.filled(4, each(600, 603))
   replicates[0][each(0..4)] += lead
   harvest = Harvest { replicates, is_blocked: each(false, true) }
-  expect_figures(harvest, at_face_value(harvest), none)
-  if harvest.noise() is some(noise) { expect_figures(harvest, of(harvest), noise) }
+  for unit in Unit.all {
+    expect_figures(harvest, unit, at_face_value(harvest, unit), none)
+    if harvest.noise() is some(noise) { expect_figures(harvest, unit, of(harvest, unit), noise) }
+  }
 }
 
 // A harvest with these totals. Nearly all of its noise comes from the plots' own ups and downs.
@@ -165,14 +175,17 @@ test "the figures bear out each wheat's gap, however near the noise, and after a
   behind = [each(0, 1, noise), noise + each(-2..=2), noise + each(-1, 0, 1, 90)]
   harvest =
     with_totals([top - behind[2], top - behind[0], top, top - behind[1]], plots, swing: swing)
-  expect_figures(harvest, of(harvest), harvest.noise())
+  for unit in Unit.all {
+    expect_figures(harvest, unit, of(harvest, unit), harvest.noise())
+  }
 }
 
 // The places, the lead and the noise that are printed for eight plots of each wheat.
-fn printed(totals: [Int], noise: Size) -> (Int, Int, Int) {
+fn printed(totals: [Int], noise: Size, unit: Unit = :bushels) -> (Int, Int, Int) {
   harvest = with_totals(totals, 8)
-  places = places_for(harvest, noise)
-  (places, gap_to_top(harvest, harvest.second_total(), places), margin_of(harvest, noise, places))
+  places = places_for(harvest, noise, unit)
+  lead = gap_to_top(harvest, harvest.second_total(), unit, places)
+  (places, lead, margin_of(harvest, noise, unit, places))
 }
 
 test "a call that's too close for two places gets three" {
@@ -188,7 +201,7 @@ test "a lead that equals the noise takes two places, and the noise is the same f
 test "a gap that equals the noise takes three places if two would put another level with it" {
   // Over 20 plots, totals of 12,000 and 11,999 both average 60.00.
   harvest = with_totals([12_100, 12_000, 11_999, 11_000], 20)
-  expect places_for(harvest, 100) == 3 and margin_of(harvest, 100, 3) == 500
+  expect places_for(harvest, 100, :bushels) == 3 and margin_of(harvest, 100, :bushels, 3) == 500
 }
 
 test "a tie keeps one place, unless a gap needs more" {
@@ -197,10 +210,33 @@ test "a tie keeps one place, unless a gap needs more" {
 
   // With no noise at all, the tie itself is a gap that equals it.
   tied = Harvest { replicates: List.filled(4, [7, 7, 1, 1]), is_blocked: true }
-  expect of(tied).places == 2 and at_face_value(tied).places == 1
+  expect of(tied, :bushels).places == 2 and at_face_value(tied, :bushels).places == 1
 }
 
 test "below four blocks no lead is stated, so the averages keep one place" {
   few = Harvest { replicates: [[8, 7, 1, 1], [7, 7, 1, 1], [7, 7, 1, 1]], is_blocked: true }
-  expect of(few).places == 1 and at_face_value(few).places == 2
+  expect of(few, :bushels).places == 1 and at_face_value(few, :bushels).places == 2
+  expect of(few, :tonnes).places == 2 and at_face_value(few, :tonnes).places == 3
+}
+
+test "in tonnes, the lead is the difference of the averages as they're printed in tonnes" {
+  // The averages are 4.77475 and 4.10225, and the noise is 0.1193.
+  expect said_of(twice([[700, 600, 500, 400], [720, 620, 520, 420]]), unit: :tonnes)
+    == "Amber wins. Amber leads by 0.67 tonnes, beyond the noise of 0.12."
+
+  // These are 4.0754 and 4.0149, so their true gap would round to 0.06.
+  expect printed([4848, 4776, 4000, 4000], 20, unit: :tonnes) == (2, 7, 2)
+}
+
+test "in tonnes, a close call takes three places, and four if need be" {
+  // The averages are 4.08292 and 4.04005, and the noise is 0.03867.
+  expect printed([4857, 4806, 4000, 4000], 46, unit: :tonnes) == (3, 43, 39)
+
+  // These are 4.08208 and 4.04257, so three places would give a winner 0.039 against 0.039.
+  expect printed([4856, 4809, 4000, 4000], 46, unit: :tonnes) == (4, 395, 387)
+}
+
+test "in tonnes, a lead that equals the noise takes three places, and the noise is the same figure" {
+  // The averages are 4.08039 and 4.04173. By itself, the noise of 0.03867 would round to 0.039.
+  expect printed([4854, 4808, 4000, 4000], 46, unit: :tonnes) == (3, 38, 38)
 }

@@ -1,6 +1,6 @@
 // The words and buttons of the reader's own trial.
 import office/badge { WheatName }
-import office/figures { bushels }
+import office/figures { weight }
 import office/wheat { Wheat }
 import ../reader
 import ./reveal { Reveal }
@@ -49,9 +49,9 @@ view Naming() {
   </p>
   <div class="ballot">
     for wheat in Wheat.all key wheat {
-      weight = bushels(reader.own_trial.harvest.total(wheat))
+      amount = weight(reader.own_trial.harvest.total(wheat), :bushels)
       <button aria-label="Name {wheat.title}" on.click={reader.name_winner(wheat)}>
-        <WheatName wheat={wheat}/>" {weight}"
+        <WheatName wheat={wheat}/>" {amount}"
       </button>
     }
   </div>

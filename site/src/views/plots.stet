@@ -1,5 +1,5 @@
 // Each plot of a trial, with its wheat and its yield.
-import office/figures { bushels }
+import office/figures { weight }
 import office/wheat { Wheat }
 import ../rules/fence { cell_size }
 import ../rules/grid { Cell, column_of, row_of }
@@ -29,7 +29,7 @@ pub view Plots(trial: Trial) {
             <b>
               {if cut.width > 1 { wheat.title } else { wheat.letter }}
             </b>
-            " {bushels(trial.harvest.replicates[at][Int(wheat)])}"
+            " {weight(trial.harvest.replicates[at][Int(wheat)], :bushels)}"
           </div>
         </div>
       }

@@ -1,7 +1,7 @@
 // The reader's own field, in four big plots that she can drag into any order.
 import extra/sortable { Sortable }
 import office/badge { WheatName }
-import office/figures { bushels }
+import office/figures { weight }
 import office/wheat { Wheat }
 import ../reader
 import ../rules/planting { Pattern }
@@ -45,7 +45,7 @@ view Quarter(wheat: Wheat) {
     <div class="stake">
       <WheatName wheat={wheat}/>
       if reader.own.is_harvested and not reader.harvest.running {
-        <div class="weight">{bushels(reader.own_trial.harvest.total(wheat))}</div>
+        <div class="weight">{weight(reader.own_trial.harvest.total(wheat), :bushels)}</div>
       }
     </div>
   </div>

@@ -2,7 +2,7 @@
 import fields
 import extra/data_table
 import office/badge { WheatName }
-import office/figures { bushels, signed_bushels }
+import office/figures { signed_weight, weight }
 import office/wheat { Wheat }
 import ../reader
 import ../rules/crop
@@ -41,7 +41,7 @@ pub view Reveal(pick: Wheat) {
   <p class="reckoning">
     "You named {pick.title}. The best wheat is " <b>{crop.best().title}</b>
     ", by {story.usual_edge} bushels an acre. But look under the stubble: "
-    "{favored.wheat.title} had the richest ground, which was worth {bushels(favored.soil)} "
+    "{favored.wheat.title} had the richest ground, which was worth {weight(favored.soil, :bushels)} "
     "bushels to whatever you put there."
   </p>
   <Accounts accounts={@accounts}/>
@@ -68,10 +68,10 @@ view Accounts(accounts: List<Account>) {
     view cell(account, field) {
       match field {
         "wheat" => <WheatName wheat={account.wheat}/>
-        "worth" => "{bushels(account.worth)}"
-        "soil" => "{signed_bushels(account.soil)}"
-        "luck" => "{signed_bushels(account.luck)}"
-        else => <b>{bushels(account.harvested)}</b>
+        "worth" => "{weight(account.worth, :bushels)}"
+        "soil" => "{signed_weight(account.soil, :bushels)}"
+        "luck" => "{signed_weight(account.luck, :bushels)}"
+        else => <b>{weight(account.harvested, :bushels)}</b>
       }
     }
   </data_table.Table>

@@ -322,11 +322,16 @@ fn expect_findings_of_the_plots(tab: BrowserTab, chapter: Chapter) {
     is_blocked: tab.count(css(".rail")) > 0,
   }
 
-  said = if chapter.has_verdict { report.of(harvest) } else { report.at_face_value(harvest) }
+  said = if chapter.has_verdict {
+    report.of(harvest, :bushels)
+  } else {
+    report.at_face_value(harvest, :bushels)
+  }
+
   expect tab.texts(css(".verdict"))
     == ["{said.headline} {said.reason} {said.running else ""}".trim()]
   for wheat in Wheat.all {
-    figure = written(report.average_of(harvest, wheat, said.places), said.places)
+    figure = written(report.average_of(harvest, wheat, said.unit, said.places), said.places)
     star = if said.stars.has(wheat) { "*" } else { "" }
     expect tab.texts(judged)[Int(wheat)] == "{figure}{star}"
   }
