@@ -62,7 +62,7 @@ dfn { font-style: normal; font-weight: 700; box-shadow: inset 0 -.35em #e9a31955
   .story { max-width: 34rem; margin-inline: auto }
   .chapter { justify-content: start; min-height: 70vh; padding-block: 1.25rem 4rem }
   /* Whatever is scrolled to has to clear the stage. */
-  .chapter, .chapter * { scroll-margin-top: calc(min(50vw, 28vh) + 9.5rem) }
+  .chapter, .chapter * { scroll-margin-top: calc(min(50vw, 28vh) + 9.75rem) }
   h2 { font-size: 1.6rem }
   :where(.chapter) p { font-size: 1.08rem }
 }

@@ -1,4 +1,5 @@
 // What the reader has done so far.
+import office/unit { Unit }
 import office/verdict { Harvest }
 import office/wheat { Wheat }
 import ./drawing
@@ -16,6 +17,9 @@ pub var own_ground = Ground { patches: 6, orchard: 9, streak: 0 }
 pub var own_edge: Edge = story.usual_edge
 pub var span: Span = 4
 var draw = story.first_draw
+
+// Only the views read this, so no trial or score depends on it.
+pub var unit = Unit.bushels
 
 // These three say which trial is on the stage. A report goes by the number of its first field.
 pub var chapter = Chapter.plant
@@ -68,6 +72,8 @@ pub fn design_of(wanted: Layout) -> Design {
     :drawn => :blocked(drawing.blocking)
   }
 }
+
+pub fn set_unit(to: Unit) { @unit = to }
 
 pub fn arrange(pattern: Pattern) { @own.arrange(pattern) }
 

@@ -1,13 +1,14 @@
 // The yields of the trial that's on the stage, and what can be concluded from them.
 pub module
 
-import ./figures { written }
+import ./figures { usual_places, written }
 import ./report { Report }
+import ./unit { Unit, rate_parts }
 import ./verdict { Harvest }
 import ./wheat { Wheat }
 import ./badge { WheatName }
 
-// The ends of the chart, in bushels per acre.
+// The ends of the chart, in bushels per acre. They're the same in either unit, so no dot moves.
 data Axis { low: Int, high: Int }
 
 // The axis stays put from one trial to the next, unless a plot or the noise would fall off it.
@@ -30,12 +31,28 @@ fn Axis.percent(self, bushels: F64) -> F64 {
   ((bushels - F64(@low)) / F64(@high - @low) * 100.0).round_to(2)
 }
 
-fn report_on(harvest: Harvest, has_verdict: Bool) -> Report {
-  if has_verdict { report.of(harvest, :bushels) } else { report.at_face_value(harvest, :bushels) }
+// A mark on the scale, and where it stands in bushels per acre.
+data Tick { key label: Text, bushels: F64 }
+
+// There's one at every ten bushels, or at each half tonne.
+fn Axis.ticks(self, unit: Unit) -> List<Tick> {
+  step = if unit == :bushels { 10 * rate_parts } else { rate_parts / 2 }
+  (first, last) = ((@low * unit.rate).ceil_div(step), (@high * unit.rate).floor_div(step))
+  List.filled_by(last - first + 1, at => {
+    parts = F64((first + at) * step)
+    Tick {
+      label: (parts / F64(rate_parts)).to_fixed(usual_places(unit) - 1),
+      bushels: parts / F64(unit.rate),
+    }
+  })
 }
 
-pub view Verdict(harvest: Harvest, has_verdict: Bool) {
-  live said = report_on(harvest, has_verdict)
+fn report_on(harvest: Harvest, has_verdict: Bool, unit: Unit) -> Report {
+  if has_verdict { report.of(harvest, unit) } else { report.at_face_value(harvest, unit) }
+}
+
+pub view Verdict(harvest: Harvest, has_verdict: Bool, unit: Unit) {
+  live said = report_on(harvest, has_verdict, unit)
 
   <p class="verdict" role="status">
     <b>{@said.headline}</b>
@@ -47,14 +64,14 @@ pub view Verdict(harvest: Harvest, has_verdict: Bool) {
   </p>
 }
 
-pub view YieldChart(harvest: Harvest, has_verdict: Bool) {
+pub view YieldChart(harvest: Harvest, has_verdict: Bool, unit: Unit) {
   live axis = Axis(harvest)
-  live said = report_on(harvest, has_verdict)
+  live said = report_on(harvest, has_verdict, unit)
 
   <div class="chart">
     <div class="scale" aria-hidden="true">
-      for tick in @axis.low / 10..=@axis.high / 10 {
-        <span class="tick" style.left="{@axis.percent(F64(tick * 10))}%">"{tick * 10}"</span>
+      for tick in @axis.ticks(unit) {
+        <span class="tick" style.left="{@axis.percent(tick.bushels)}%">{tick.label}</span>
       }
       if has_verdict and harvest.noise() is some(noise) {
         from = @axis.percent(harvest.in_bushels(harvest.second_total()))
@@ -100,16 +117,16 @@ view Average(harvest: Harvest, wheat: Wheat, said: Report) {
 }
 
 // These three are for a report's table, where each column's harvest is written up by itself.
-pub view AverageCell(harvest: Harvest, wheat: Wheat) {
+pub view AverageCell(harvest: Harvest, wheat: Wheat, unit: Unit) {
   if harvest.repeats() > 0 {
-    <Average harvest={harvest} wheat={wheat} said={report.of(harvest, :bushels)}/>
+    <Average harvest={harvest} wheat={wheat} said={report.of(harvest, unit)}/>
   } else {
     <Dash/>
   }
 }
 
-pub view NoiseCell(harvest: Harvest) {
-  live said = report.of(harvest, :bushels)
+pub view NoiseCell(harvest: Harvest, unit: Unit) {
+  live said = report.of(harvest, unit)
 
   if @said.margin is some(margin) {
     <span class="margin">{written(margin, @said.places)}</span>
@@ -125,6 +142,16 @@ pub view TableKey(pooled: Harvest) {
 }
 
 view Dash() { <span class="margin" role="img" aria-label="none">"–"</span> }
+
+test "the scale has every mark that falls between its ends" {
+  (low, high, unit, labels) = each(
+    (40, 80, Unit.bushels, "40 50 60 70 80"),
+    (40, 80, Unit.tonnes, "3.0 3.5 4.0 4.5 5.0"),
+    (30, 90, Unit.tonnes, "2.5 3.0 3.5 4.0 4.5 5.0 5.5 6.0"),
+  )
+
+  expect Axis { low, high }.ticks(unit).map(tick => tick.label).join(" ") == labels
+}
 
 test "the axis has room for every plot, and for the whole band of noise" (
   yields: [u8; 32],

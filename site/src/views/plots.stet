@@ -1,5 +1,6 @@
 // Each plot of a trial, with its wheat and its yield.
 import office/figures { weight }
+import office/unit { Unit }
 import office/wheat { Wheat }
 import ../rules/fence { cell_size }
 import ../rules/grid { Cell, column_of, row_of }
@@ -12,7 +13,7 @@ fn key_of(planted: Planting, replicate: Int) -> Int {
 }
 
 // A plot keeps its element from one layout to the next, so it slides to its new place.
-pub view Plots(trial: Trial) {
+pub view Plots(trial: Trial, unit: Unit) {
   cut = trial.planting.cut
 
   <div class="plots" style.--width={cut.width} style.--height={cut.height}>
@@ -29,7 +30,7 @@ pub view Plots(trial: Trial) {
             <b>
               {if cut.width > 1 { wheat.title } else { wheat.letter }}
             </b>
-            " {weight(trial.harvest.replicates[at][Int(wheat)], :bushels)}"
+            " {weight(trial.harvest.replicates[at][Int(wheat)], unit)}"
           </div>
         </div>
       }

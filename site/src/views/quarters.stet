@@ -45,7 +45,7 @@ view Quarter(wheat: Wheat) {
     <div class="stake">
       <WheatName wheat={wheat}/>
       if reader.own.is_harvested and not reader.harvest.running {
-        <div class="weight">{weight(reader.own_trial.harvest.total(wheat), :bushels)}</div>
+        <div class="weight">{weight(reader.own_trial.harvest.total(wheat), reader.unit)}</div>
       }
     </div>
   </div>

@@ -24,7 +24,7 @@ test "by the keyboard alone, she fences a block, undoes it and goes back to the 
   always(
     () => is_staged(tab, "Redraw the blocks"),
     () => {
-      press_all(tab, "tab tab tab tab tab space right space right space right space")
+      press_all(tab, "tab tab tab tab tab tab tab space right space right space right space")
       expect shows_block(tab, [0, 1, 2, 3])
       press_all(tab, "t")
       expect tab.is_focused(undo_button)

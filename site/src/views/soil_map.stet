@@ -1,4 +1,5 @@
 // The soil's fertility as a contour map, which is darker where it's richer.
+import office/unit { Unit }
 import ../rules/contours { Surface }
 import ../rules/grid
 import ../rules/soil { Terrain }
@@ -30,10 +31,10 @@ pub view SoilMap(terrain: Terrain) {
   </svg>
 }
 
-pub view SoilKey(terrain: Terrain) {
+pub view SoilKey(terrain: Terrain, unit: Unit) {
   <p class="soil-key">
     <span>"Poor soil" <i class="ramp"></i> "Rich"</span>
     if terrain.ground.streak > 0 { <span><i class="wet"></i> "Wet"</span> }
-    <span class="unit">"Bushels per acre"</span>
+    <span class="unit">{unit.title}</span>
   </p>
 }

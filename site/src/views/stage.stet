@@ -10,11 +10,12 @@ import ./quarters { Quarters }
 import ./soil_map { SoilKey, SoilMap }
 import ./summary { Summary }
 import ./trail { Trail }
+import ./unit_switch { UnitSwitch }
 
 pub view Stage() {
   <aside class="stage" aria-label="The field">
     if reader.own.shows_soil() {
-      <Trail/>
+      <div class="top"><Trail/><UnitSwitch/></div>
       <Caption/>
       <Uncovered
         trial={reader.trial}
@@ -22,7 +23,7 @@ pub view Stage() {
         has_verdict={reader.chapter.has_verdict}
       />
     } else {
-      <Caption/>
+      <div class="top"><Caption/><UnitSwitch/></div>
       <div class="field"><Quarters/></div>
     }
   </aside>
@@ -36,13 +37,13 @@ view Uncovered(trial: Trial, pooled: Harvest, has_verdict: Bool) {
 
   <div class="field">
     <SoilMap terrain={trial.field.terrain}/>
-    <Plots trial={trial}/>
+    <Plots trial={trial} unit={reader.unit}/>
     if trial.planting.is_blocked { <Fences blocks={trial.planting.replicates}/> }
     if reader.layout == :drawn { <DrawingPad/> }
   </div>
-  <SoilKey terrain={trial.field.terrain}/>
+  <SoilKey terrain={trial.field.terrain} unit={reader.unit}/>
   <div class="findings">
-    <Verdict harvest={pooled} has_verdict={has_verdict}/>
+    <Verdict harvest={pooled} has_verdict={has_verdict} unit={reader.unit}/>
     <button
       class="icon small"
       aria-label={if @has_table { "Table of yields" } else { "Chart of yields" }}
@@ -52,7 +53,11 @@ view Uncovered(trial: Trial, pooled: Harvest, has_verdict: Bool) {
       <Icon name={if @has_table { icons.sheet } else { icons.chart_scatter }}/>
     </button>
     <div class="drawer" class.open={@is_chart_open}>
-      if @has_table { <Summary/> } else { <YieldChart harvest={pooled} has_verdict={has_verdict}/> }
+      if @has_table {
+        <Summary/>
+      } else {
+        <YieldChart harvest={pooled} has_verdict={has_verdict} unit={reader.unit}/>
+      }
     </div>
   </div>
 }

@@ -1,5 +1,5 @@
 // A report's table, with a column for each of its fields and one for them all. The office writes
-// each figure, and is handed only the column's harvest.
+// each figure, and is handed only the column's harvest and the unit.
 import fields
 import extra/data_table
 import office/badge { WheatName }
@@ -33,9 +33,9 @@ pub view Summary() {
         for at, harvest in @harvests key at {
           <td class.mapped={at == reader.mapped}>
             if row.record.wheat is some(wheat) {
-              <AverageCell harvest={harvest} wheat={wheat}/>
+              <AverageCell harvest={harvest} wheat={wheat} unit={reader.unit}/>
             } else {
-              <NoiseCell harvest={harvest}/>
+              <NoiseCell harvest={harvest} unit={reader.unit}/>
             }
           </td>
         }

@@ -1,0 +1,104 @@
+import test_tabs { BrowserTab, css, open_tab, role }
+import ../steps {
+  caption, counts, fence_in, go_to, open_reports, open_story, shows_block, step_on, verdict,
+}
+
+with test_tabs
+
+const bushels = css(".units button", text: "bu/ac")
+const tonnes = css(".units button", text: "t/ha")
+
+fn chosen(tab: BrowserTab) -> List<Text> { tab.texts(css(".units [aria-pressed=true]")) }
+
+fn averages(tab: BrowserTab) -> Text { tab.texts(css(".average")).join(" ") }
+
+test "a visit starts in bushels, and a screen reader hears the full names and which is chosen" {
+  set_time_limit(120s)
+  tab = open_tab("/")
+  expect tab.texts(role(:button, "Bushels per acre")) == ["bu/ac"] == chosen(tab)
+  tab.click(role(:button, "Tonnes per hectare"))
+  expect chosen(tab) == ["t/ha"] and tab.attribute(bushels, "aria-pressed") == "false"
+  expect chosen(open_tab("/")) == ["bu/ac"]
+}
+
+// Where the middle of something is across the window.
+fn middle(tab: BrowserTab, selector: Str) -> F64 {
+  box = tab.bounding_box(css(selector))
+  box.x + box.width / 2.0
+}
+
+test "the tags, their note, the verdict, the chart and its key are all in tonnes" {
+  set_time_limit(120s)
+  tab = open_story()
+  tab.click(tonnes)
+  go_to(tab, :noise)
+  expect tab.texts(css(".plot"))[..4] == ["A 3.64", "B 3.91", "C 3.82", "D 3.79"]
+  expect tab.texts(css(".soil-key .unit")) == ["Tonnes per hectare"]
+  expect averages(tab) == "4.16* 4.10* 4.30* 4.03*"
+  expect verdict(tab)
+    == "No clear winner Cricket leads by 0.14 tonnes, within the noise of 0.43. "
+      + "All four are still in the running."
+  expect tab.texts(css(".star-key"))[0].ends_with("the noise of 0.43.")
+  expect tab.texts(css(".tick")) == ["3.0", "3.5", "4.0", "4.5", "5.0"]
+
+  (four, half_more) = (middle(tab, ".tick:nth-child(3)"), middle(tab, ".tick:nth-child(4)"))
+  reading = 4.0 + (middle(tab, ".wheat-cricket .mean") - four) / (half_more - four) * 0.5
+  expect reading.is_near(4.30, 0.01)
+}
+
+test "switching by keyboard keeps the field, the layout and the scores, there and back" {
+  set_time_limit(120s)
+  tab = open_story()
+  go_to(tab, :redraw)
+  tab.click(css("#redraw .layout-surveyed .title"))
+  for _ in 1..8 { step_on(tab) }
+
+  tab.press("shift+tab")
+  tab.press("shift+tab")
+  tab.press("space")
+  expect tab.is_focused(tonnes) and caption(tab) == "Field 8 of 500 · Our surveyor's blocks"
+  expect averages(tab) == "3.70 3.52 4.07* 3.59"
+  expect verdict(tab) == "Cricket wins Cricket leads by 0.37 tonnes, beyond the noise of 0.28."
+  expect counts(tab, "#redraw") == [79, 383, 38, 0, 252, 243, 5, 0]
+  tab.press("shift+tab")
+  tab.press("enter")
+  expect averages(tab) == "55.0 52.4 60.5* 53.4"
+  expect verdict(tab) == "Cricket wins Cricket leads by 5.5 bushels, beyond the noise of 4.2."
+}
+
+test "a report's table is in tonnes, and keeps the field that's on the map" {
+  set_time_limit(120s)
+  tab = open_reports()
+  tab.click("2 fields")
+  for _ in 1..6 { step_on(tab) }
+
+  tab.click("Field 7")
+  tab.click(tonnes)
+  expect caption(tab) == "Report 6 of 500 · Your blocks · Field 7"
+  expect verdict(tab) == "Cricket wins Cricket leads by 0.46 tonnes, beyond the noise of 0.29."
+  expect tab.texts(css(".summary tr")) == [
+    "Wheat Field 6 Field 7 All",
+    "Amber 3.69* 3.64 3.67",
+    "Bluejay 3.72* 3.47 3.60",
+    "Cricket 4.07* 4.24* 4.15*",
+    "Damson 3.57 3.82 3.69",
+    "Noise 0.44 0.39 0.29",
+  ]
+}
+
+test "switching keeps a half-drawn block, isn't a step to undo, and isn't saved" {
+  set_time_limit(120s)
+  tab = open_story()
+  go_to(tab, :redraw)
+  tab.click("Rows")
+  fence_in(tab, [0, 8])
+  tab.click(tonnes)
+  expect tab.texts(css(".progress"))[0].starts_with("2 of 4 plots picked.")
+  tab.click(css("#undo"))
+  expect tab.count(css(".pad [aria-pressed=true]")) == 0 and shows_block(tab, [0, 1, 2, 3])
+  tab.click(css("#undo"))
+  expect shows_block(tab, [0, 1, 8, 9]) and tab.attribute(css("#undo"), "aria-disabled") == "true"
+  expect chosen(tab) == ["t/ha"] and verdict(tab).contains("tonnes")
+  tab.reload()
+  expect chosen(tab) == ["bu/ac"]
+}
