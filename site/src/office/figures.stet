@@ -8,6 +8,11 @@ pub fn weight(tenths: Int, unit: Unit) -> Text {
   written(average(tenths, 1, unit, usual_places(unit)), usual_places(unit))
 }
 
+// A setting that goes by whole bushels per acre, and so needs no decimal place in bushels.
+pub fn setting(bushels: Int, unit: Unit) -> Text {
+  if unit == :bushels { "{bushels}" } else { weight(bushels * 10, unit) }
+}
+
 pub type Places = Int where 1 <= it <= 4
 
 pub table usual_places(unit: Unit) -> Places {

@@ -46,6 +46,10 @@ pub view Ending() {
         "Real wheats, unlike ours, don't rank alike everywhere. They differ in how they take a soil "
         "or a season, which is why real trials run at many sites for several years."
       </p>
+      <p>
+        "A bushel an acre is 0.06725 tonnes a hectare. Yields are converted before they're rounded, "
+        "and the unit never changes a winner or a star."
+      </p>
     </details>
   </footer>
 }

@@ -44,12 +44,12 @@ view Arranging() {
 view Naming() {
   <h2>"Which wheat is best?"</h2>
   <p>
-    "The grain is weighed, in bushels per acre. All four had the same rain, the same sun and the "
-    "same care. Name your winner, and the story goes on."
+    "The grain is weighed, in {reader.unit.title.lower_ascii()}. All four had the same rain, the "
+    "same sun and the same care. Name your winner, and the story goes on."
   </p>
   <div class="ballot">
     for wheat in Wheat.all key wheat {
-      amount = weight(reader.own_trial.harvest.total(wheat), :bushels)
+      amount = weight(reader.own_trial.harvest.total(wheat), reader.unit)
       <button aria-label="Name {wheat.title}" on.click={reader.name_winner(wheat)}>
         <WheatName wheat={wheat}/>" {amount}"
       </button>

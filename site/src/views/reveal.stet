@@ -2,7 +2,7 @@
 import fields
 import extra/data_table
 import office/badge { WheatName }
-import office/figures { signed_weight, weight }
+import office/figures { setting, signed_weight, weight }
 import office/wheat { Wheat }
 import ../reader
 import ../rules/crop
@@ -40,11 +40,14 @@ pub view Reveal(pick: Wheat) {
   <h2>{headline(pick == crop.best(), pick == favored.wheat)}</h2>
   <p class="reckoning">
     "You named {pick.title}. The best wheat is " <b>{crop.best().title}</b>
-    ", by {story.usual_edge} bushels an acre. But look under the stubble: "
-    "{favored.wheat.title} had the richest ground, which was worth {weight(favored.soil, :bushels)} "
-    "bushels to whatever you put there."
+    ", by {setting(story.usual_edge, reader.unit)} {reader.unit.name} {reader.unit.per_area}. "
+    "But look under the stubble: {favored.wheat.title} had the richest ground, which was worth "
+    "{weight(favored.soil, reader.unit)} {reader.unit.name} to whatever you put there."
   </p>
   <Accounts accounts={@accounts}/>
+  <div class="rounding muted">
+    if reader.unit == :tonnes { "Rounding can leave a row's sum 0.01 out." }
+  </div>
   <p>"A real trial only ever sees the last column. Scroll on to see what we do about that."</p>
 }
 
@@ -68,10 +71,10 @@ view Accounts(accounts: List<Account>) {
     view cell(account, field) {
       match field {
         "wheat" => <WheatName wheat={account.wheat}/>
-        "worth" => "{weight(account.worth, :bushels)}"
-        "soil" => "{signed_weight(account.soil, :bushels)}"
-        "luck" => "{signed_weight(account.luck, :bushels)}"
-        else => <b>{weight(account.harvested, :bushels)}</b>
+        "worth" => "{weight(account.worth, reader.unit)}"
+        "soil" => "{signed_weight(account.soil, reader.unit)}"
+        "luck" => "{signed_weight(account.luck, reader.unit)}"
+        else => <b>{weight(account.harvested, reader.unit)}</b>
       }
     }
   </data_table.Table>

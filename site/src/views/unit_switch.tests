@@ -1,4 +1,4 @@
-import test_tabs { BrowserTab, css, open_tab, role }
+import test_tabs { BrowserTab, css, open_tab, role, wait }
 import ../steps {
   caption, counts, fence_in, go_to, open_reports, open_story, shows_block, step_on, verdict,
 }
@@ -19,6 +19,40 @@ test "a visit starts in bushels, and a screen reader hears the full names and wh
   tab.click(role(:button, "Tonnes per hectare"))
   expect chosen(tab) == ["t/ha"] and tab.attribute(bushels, "aria-pressed") == "false"
   expect chosen(open_tab("/")) == ["bu/ac"]
+}
+
+test "her first trial is weighed and explained in the unit that she chooses" {
+  set_time_limit(120s)
+  tab = open_tab("/")
+  tab.click(tonnes)
+  tab.click("Harvest the field")
+  wait(2s)
+  for (unit, weights, words) in [
+    (tonnes, "Amber 3.99, Bluejay 4.56, Cricket 4.01, Damson 4.04", "in tonnes per hectare."),
+    (bushels, "Amber 59.3, Bluejay 67.8, Cricket 59.7, Damson 60.0", "in bushels per acre."),
+  ] {
+    tab.click(unit)
+    expect tab.texts(css(".stake")).join(", ") == weights and tab.has_text(css("#plant"), words)
+    expect tab.texts(css(".ballot button")) == tab.texts(css(".stake"))
+  }
+
+  tab.click(tonnes)
+  tab.click("Name Bluejay")
+  expect verdict(tab) == "Bluejay is on top It leads by 0.52 tonnes."
+  expect tab.texts(css(".reckoning")) == [
+    "You named Bluejay. The best wheat is Cricket, by 0.27 tonnes a hectare. But look under the "
+      + "stubble: Bluejay had the richest ground, which was worth 0.52 tonnes to whatever you put there.",
+  ]
+  expect tab.texts(css(".accounts tbody tr")) == [
+    "Amber 4.04 −0.02 −0.03 3.99",
+    "Bluejay 3.97 +0.52 +0.07 4.56",
+    "Cricket 4.30 −0.30 +0.01 4.01",
+    "Damson 4.00 +0.08 −0.05 4.04",
+  ]
+  expect tab.has_text(css("#plant"), "Rounding") and not tab.has_text(css("#plant"), "bushels")
+  tab.click(bushels)
+  expect tab.has_text(css("#plant"), "Cricket, by 4 bushels an acre. But")
+  expect not tab.has_text(css("#plant"), "Rounding")
 }
 
 // Where the middle of something is across the window.
@@ -101,4 +135,28 @@ test "switching keeps a half-drawn block, isn't a step to undo, and isn't saved"
   expect chosen(tab) == ["t/ha"] and verdict(tab).contains("tonnes")
   tab.reload()
   expect chosen(tab) == ["bu/ac"]
+}
+
+test "the dials keep their steps, and read in tonnes to the eye and to a screen reader" {
+  set_time_limit(120s)
+  tab = open_story()
+  tab.click(tonnes)
+  go_to(tab, :workshop)
+  expect tab.texts(css(".dials .muted")) == ["0.40 t", "0.61 t", "0.00 t", "0.27 t"]
+  expect counts(tab, "#workshop .layout-tidy") == [118, 46, 215, 121]
+  tab.press_in("Patches", "right")
+  expect tab.texts(css(".dials .muted"))[0] == "0.47 t"
+  tab.press("end")
+  expect tab.texts(css(".dials .muted"))[0] == "1.01 t"
+  expect tab.attribute("Patches", "aria-valuetext") == "1.01 t"
+  tab.click(bushels)
+  expect tab.texts(css(".dials .muted")) == ["15 bu", "9 bu", "0 bu", "4 bu"]
+}
+
+test "the closing note gives the conversion in either unit" {
+  set_time_limit(120s)
+  tab = open_story()
+  tab.click(each(bushels, tonnes))
+  tab.click(css("summary"))
+  expect tab.has_text(css(".ending details"), "A bushel an acre is 0.06725 tonnes a hectare.")
 }

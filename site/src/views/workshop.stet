@@ -1,4 +1,5 @@
 // The controls of the last chapter, in which the reader makes up her own land.
+import office/figures { setting }
 import ../reader
 import ../rules/crop
 import ../rules/soil { Ground }
@@ -37,11 +38,14 @@ pub view Workshop() {
 }
 
 view Dial(label: Str, amount: Int, on.set: Int, least: Int = 0, most: Int = 15) {
+  live reading = "{setting(amount, reader.unit)} {reader.unit.short}"
+
   <label>
-    <span>{label}<span class="muted">" {amount} bu"</span></span>
+    <span>{label}<span class="muted">" {@reading}"</span></span>
     <input
       type="range"
       aria-label={label}
+      aria-valuetext={@reading}
       min={least}
       max={most}
       value={amount}
