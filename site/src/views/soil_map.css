@@ -16,3 +16,7 @@
 .ramp { width: 5em; background: linear-gradient(90deg, hsl(42 42% 88%), hsl(32 42% 57%), hsl(22 42% 22%)) }
 .wet { width: 1.5em; background: #69abc4 }
 .unit { margin-left: auto }
+
+/* On a narrow screen the ramp gives way, since a note that wrapped in one unit would move things. */
+.soil-key span { white-space: nowrap }
+.soil-key span:first-child { min-width: 0 }

@@ -274,6 +274,7 @@ const judged_noise = css(".chart + .star-key, td:last-child .margin")
 test "in every chapter, subtracting the top two averages gives the stated lead" {
   set_time_limit(300s)
   tab = open_story()
+  tab.click(each("Bushels per acre", "Tonnes per hectare"))
   for chapter in Chapter.all[1..] {
     go_to(tab, chapter)
     for _ in 0..8 {

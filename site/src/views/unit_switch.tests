@@ -1,6 +1,8 @@
 import test_tabs { BrowserTab, css, open_tab, role, wait }
+import office/wheat { Wheat }
+import ../rules/story { Chapter }
 import ../steps {
-  caption, counts, fence_in, go_to, open_reports, open_story, shows_block, step_on, verdict,
+  caption, counts, fence_in, go_to, open_reports, open_story, shows_block, step_on, verdict, yields,
 }
 
 with test_tabs
@@ -159,4 +161,108 @@ test "the closing note gives the conversion in either unit" {
   tab.click(each(bushels, tonnes))
   tab.click(css("summary"))
   expect tab.has_text(css(".ending details"), "A bushel an acre is 0.06725 tonnes a hectare.")
+}
+
+// What the page shows that isn't an amount of grain, and so has to be the same in either unit.
+fn standing(tab: BrowserTab) -> List<Text> {
+  dots = List.filled_by(tab.count(css(".track")), at => {
+    tab.attribute(css(".wheat-{Wheat.all[at].name} .mean"), "style") else panic("it has a place")
+  })
+
+  stars = tab.texts(css(".average")).map(average => "{average.ends_with("*")}")
+  tab.texts(css(".stage header, .verdict b, .reasons > :nth-child(2), .score")) + dots + stars
+}
+
+test "in every chapter, switching changes the amounts and nothing else, and switching back undoes it" {
+  set_time_limit(300s)
+  tab = open_story()
+  for chapter in Chapter.all {
+    go_to(tab, chapter)
+    (words, before, tenths) = (tab.texts(css(".scrolly"))[0], standing(tab), yields(tab))
+    tab.click(tonnes)
+    expect standing(tab) == before
+    expect yields(tab) == tenths.map(amount => (amount * 6725 + 5000) / 10_000)
+    for word in ["ushel", "acre", " bu "] {
+      expect words.contains(word) and not tab.has_text(css(".scrolly"), word)
+    }
+
+    tab.click(bushels)
+    expect tab.texts(css(".scrolly")) == [words]
+  }
+}
+
+// Switches to tonnes and back, and sees that the switch is to hand and that the field stays put.
+fn expect_steady_field(tab: BrowserTab, width: Int, height: Int) {
+  (field, stage) = (tab.bounding_box(css(".field")), tab.bounding_box(css(".stage")))
+  place = caption(tab)
+  for unit in [tonnes, bushels] {
+    box = tab.bounding_box(css(".units"))
+    expect 0.0 <= box.x <= F64(width) - box.width and 0.0 <= box.y <= F64(height) - box.height
+    expect not box.overlaps(field)
+    tab.click(unit)
+    wait(100ms)
+    expect tab.bounding_box(css(".field")) == field and tab.bounding_box(css(".stage")) == stage
+    expect caption(tab) == place
+    expect not tab.overflows_horizontally(css("html"))
+  }
+}
+
+test "on any screen the switch is in view beside the field, which doesn't move when it's used" {
+  set_time_limit(300s)
+  (width, height) = each((1280, 800), (390, 800), (844, 390), (320, 568))
+  tab = open_tab("/")
+  tab.set_reduced_motion(true)
+  tab.resize(width, height)
+  tab.click("Plant your field")
+  expect_steady_field(tab, width, height)
+  tab.click("Harvest the field")
+  wait(2s)
+  expect_steady_field(tab, width, height)
+  tab.click("Name Bluejay")
+  wait(100ms)
+  expect_steady_field(tab, width, height)
+  for chapter in Chapter.all[1..] {
+    go_to(tab, chapter)
+    expect_steady_field(tab, width, height)
+  }
+}
+
+// The totals of 16 plots are 8847, 8515, 9328 and 8954, and the noise is 375. Three places would
+// give 0.158 and 0.158.
+test "the closest calls take four places in tonnes, which move nothing and still fit" {
+  set_time_limit(300s)
+  (width, height) = each((1280, 800), (1181, 691), (390, 800), (844, 390), (320, 568))
+  tab = open_story()
+  tab.resize(width, height)
+  go_to(tab, :pool)
+  tab.click("2 fields")
+  tab.click(css("#pool .layout-surveyed .title"))
+  for _ in 491..501 { tab.click("Previous report") }
+
+  if width < 1000 { tab.click("Table of yields") }
+  expect_steady_field(tab, width, height)
+  tab.click(tonnes)
+  expect verdict(tab).contains("Cricket leads by 0.1572 tonnes, within the noise of 0.1576.")
+  expect tab.texts(css(".summary td:last-child")).join(" ")
+    == "3.7185 3.5790 3.9207* 3.7635* 0.1576"
+
+  // A report has room for five fields, and so for a figure as long as this in each of six columns.
+  figure = tab.bounding_box(css(".summary tr:nth-child(3) td:last-child .average")).width
+  tab.click("5 fields")
+  expect figure <= tab.bounding_box(css(".summary th:last-child")).width
+}
+
+test "in tonnes, the map, the verdict and the table of five fields are in view together" {
+  set_time_limit(120s)
+  tab = open_story()
+  tab.resize(1280, 800)
+  go_to(tab, :pool)
+  tab.click("5 fields")
+  tab.click(tonnes)
+  for part in [".units", ".field", ".verdict", ".summary", ".star-key"] {
+    box = tab.bounding_box(css(part))
+    expect 0.0 <= box.y <= 800.0 - box.height
+  }
+
+  expect not tab.overflows_horizontally(css(".summary"))
 }
