@@ -19,6 +19,7 @@ pub data Report {
 }
 
 pub fn of(harvest: Harvest, unit: Unit) -> Report {
+  claim result.unit == unit
   claim every wheat: Wheat {
     (result.headline == "{wheat.title} wins") == harvest.is_clear_winner(wheat)
   }
@@ -58,7 +59,7 @@ pub fn of(harvest: Harvest, unit: Unit) -> Report {
     }
   } by {
     verdict.only_a_winner_clears_the_band(harvest, leader)
-    prove any other: Wheat { harvest.total(other) == harvest.second_total() }
+    verdict.some_wheat_comes_second(harvest)
   }
 
   headline = if harvest.winner() is some(wheat) { "{wheat.title} wins" } else { "No clear winner" }
@@ -108,6 +109,7 @@ pub proof fn the_unit_changes_no_verdict(harvest: Harvest) {
 
 // What someone would say who gave no thought to noise.
 pub fn at_face_value(harvest: Harvest, unit: Unit) -> Report {
+  claim result.unit == unit
   claim every wheat: Wheat {
     (result.headline == "{wheat.title} is on top") == harvest.is_on_top(wheat)
   }

@@ -94,6 +94,12 @@ pub fn Harvest.second_total(self) -> Int {
   Wheat.all.map(wheat => @total(wheat)).sorted()[wheat_count - 2]
 }
 
+pub proof fn some_wheat_comes_second(harvest: Harvest) {
+  claim if harvest.second_total() returns second {
+    any wheat: Wheat { harvest.total(wheat) == second }
+  }
+}
+
 // The verdict. None means that there's no clear winner.
 pub fn Harvest.winner(self) -> Wheat? {
   claim every wheat: Wheat { (result == wheat) == @is_clear_winner(wheat) }
