@@ -26,9 +26,9 @@ It's written in Stet and needs no server. Stet's pages are experimental, and thi
 
 **The verdict uses only harvested yields, and there's no clear winner when differences are within the estimated noise.**
 - A winner needs four plots of each wheat, so four blocks. With fewer, the page says so and draws no band of noise, and the trial scores as unclear. The chapters that go by face value name the wheat on top all the same.
-- Proved: the noise, the verdict and its words depend only on the yields, and on whether they grew in blocks. A harvest counts as blocked exactly when it was sown in blocks.
+- Proved: the noise and the verdict depend only on the yields, and on whether they grew in blocks. Its words depend only on those and the unit. A harvest counts as blocked exactly when it was sown in blocks.
 - Checked by the compiler: the verdict, its words, its view, the chart and each figure of a report's table are in site/src/office. package.stet lets that folder import nothing from the rest of the page, and read nothing from the browser, so they know only what they're handed. It also stops the layouts from calling the code that knows the soil, the true yields or which wheat is best. It can't limit who reads a constant, so none of those is one.
-- Only tested: that the stage hands them just the harvest on its plots, and whether the chapter goes by face value. That's read back in each chapter, at each setting of each dial, and in each column of a report.
+- Only tested: that the stage hands them just the harvest on its plots, the unit, and whether the chapter goes by face value. That's read back in each chapter, at each setting of each dial, and in each column of a report.
 - Proved: the headline says that a wheat wins exactly when it leads every other by more than the noise, and otherwise says "No clear winner". No wheat wins on a tie, or with fewer than four plots. The earlier chapters' headline names the wheat that's on top, or a tie.
 - Proved: the total at which the band of noise starts is the second highest, and a wheat passes that by more than the noise exactly when it wins.
 - Only tested: the size of the noise, which is the least significant difference at 5%. The proofs would hold for any size. It's compared with a textbook analysis of variance, for four to eight plots of each wheat and for up to 40 pooled blocks, with Student's t worked out afresh. Among equal wheats that are shuffled over a full field, it lets a winner through in under 5% of trials. Four blocks can still be fooled: on the strongest orchard, at an edge of 1, four squares name a wrong winner in 19 trials of 500.
@@ -45,12 +45,14 @@ It's written in Stet and needs no server. Stet's pages are experimental, and thi
 
 **Subtracting the printed figures never contradicts a star or the words.**
 - The stated lead is the difference of the printed averages. Figures take the fewest decimal places, from one to three in bushels and from two to four in tonnes, that show any lead above zero and each wheat's gap to the top average on its true side of the noise, also after a tie. A gap that equals the noise takes at least two in bushels and three in tonnes, and the noise is printed as the same figure. Each column of a report's table has its own places. Rounding never decides a verdict or a star.
-- Proved: an average is rounded to the nearest, and so is the noise unless a gap equals it. The lead is the difference of the top two averages once they're rounded. With up to 40 plots of each wheat, which is all that five fields hold, that lead is above zero, and each wheat's gap to the top is over, under or level with the printed noise just as its true gap is. So a wheat is starred exactly when its printed gap is no more than the printed noise, and wins exactly when its printed lead is more.
+- Proved, in both units: an average is rounded to the nearest, and so is the noise unless a gap equals it. The lead is the difference of the top two averages once they're rounded. With up to 40 plots of each wheat, which is all that five fields hold, that lead is above zero, and each wheat's gap to the top is over, under or level with the printed noise just as its true gap is. So a wheat is starred exactly when its printed gap is no more than the printed noise, and wins exactly when its printed lead is more.
 - Only tested: that the places are the fewest, and that the sentence, the chart and the table write out those numbers with the right words.
 
 **Every amount of grain is in the chosen unit, and the unit changes no winner, star, dot, count or percentage.**
 - A bushel an acre is 0.06725 tonnes a hectare, as the closing note says in either unit. A yield or an average is converted as it was harvested, and rounded once. Tonnes normally take two decimal places, and a half goes up.
 - Every visit starts in bushels. Switching leaves her where she was, and isn't a step to undo.
+- Proved: a harvest gets the same headline, stars and wheats still in the running in either unit, and its report is in the unit that was asked for. A yield or an average is its exact amount in that unit, rounded to the nearest with a half going up.
+- Only tested: that the page hands the chosen unit to every figure and sentence, the chart's marks, the dials, and the switch itself. The scores are never handed the unit, and tests switch there and back in every chapter, to see that they and her place stay as they were and that the bushels come back the same.
 
 **A trial is scored against the truly best wheat.**
 - Proved: the best wheat has the highest true yield. A trial is marked right exactly when that wheat wins, and wrong exactly when another does. With no winner, it leans right exactly when the best wheat is on top. At face value, it's right exactly when the best wheat is on top.
@@ -80,13 +82,14 @@ The proofs are about calls that return. Some indexes and sums are only checked a
 - The chart's key gives the noise, so that she can check the stars after a tie too.
 - Below four blocks no lead is stated, so the averages keep their usual decimal places.
 - The closest calls take four places in tonnes, since three could print a gap on the wrong side of the noise. Every step of that rule is one place further on than in bushels.
-- A plot's tag and her first trial's table always have the usual places. Each figure is converted by itself, so in tonnes a row of that table can add up 0.01 out, and two plots that differ can have the same tag.
+- A plot's tag and her first trial's table always have the usual places. Each figure is converted by itself, so in tonnes a row of that table can add up 0.01 out, which a line under it says. And two plots that differ can have the same tag.
 - The chart keeps its ends in either unit, so only its marks move.
+- The switch is above the map, beside the chapters' trail, where the open chart doesn't cover it. Each tab has its own unit.
 - A report's first field is on the map until she picks another's heading. Another report, another number of fields or another chapter goes back to the first, and another layout doesn't. The caption ends with that field. On a small screen the open table covers the map, as the chart does.
 - Her blocks, and nothing else, are saved in the browser and shared by its tabs. Undo goes back no further than a reload, or another tab's change. There's no Redo.
 
 ## The code
 
-site/src/office has all that's concluded from a harvest, from the verdict's claims to its chart. It can't open the page, so its views are tested in views/stage.tests and views/summary.tests. The frame of a report's table is in views/summary.stet, since extra/data_table uses the browser, which the office may not. site/src/rules has the other rules and claims, and no vars or views. The layouts' lemmas are in its folder proofs. reader.stet and drawing.stet have the state, and site/src/views draws it.
+site/src/office has all that's concluded from a harvest, from the verdict's claims to its chart. Yields are kept and judged in tenths of a bushel per acre, and figures.stet converts them only to write them. The office can't open the page, so its views are tested in views/stage.tests, views/summary.tests and views/unit_switch.tests. The frame of a report's table is in views/summary.stet, since extra/data_table uses the browser, which the office may not. site/src/rules has the other rules and claims, and no vars or views. The layouts' lemmas are in its folder proofs. reader.stet and drawing.stet have the state, and site/src/views draws it.
 
 Of Stet's parts, it uses the look, extra/sortable, extra/data_table, extra/undo, icons, shortcuts and tooltips. It leaves two that might have fit. widgets/tabs shows one panel at a time, and rival layouts' scores have to be seen together. extra/sortable/dragging waits for a finger to rest and then carries one thing, while drawing a block has to start at once and gather several. The keys are named in plain `<kbd>` tags, since the shortcuts' KeyCaps asks the browser which platform it's on, and these keys are the same on all.
