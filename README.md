@@ -13,63 +13,68 @@ It's written in Stet and needs no server. Stet's pages are experimental, and thi
 
 ## The rules that it keeps
 
+The *noise* is the biggest lead that's put down to chance. The first three chapters ignore it and go by *face value*, naming whichever wheat is on top.
+
+The proofs cover what's worked out, and stop short of the screen. That the page passes on her choices, and then shows the right answer in the right words, is only tested, by reading back the plots, fences, chart, table, verdicts and scores. That goes for every rule below. REVIEWS.md lists the known bugs.
+
 **Every complete block contains each variety exactly once, and shuffling stays within blocks.**
 - Proved: a block is four different plots in one piece, and no plot is in two blocks, however they're drawn. Each trial of a blocked layout deals out each block's own plots, and each wheat has exactly one plot in each block.
-- Proved: no layout sows a plot twice. Tidy and shuffled layouts sow every plot, and give each wheat as many. A tidy one repeats the pattern that it's given.
+- Proved: no layout sows a plot twice. A pattern or a shuffle of the whole field sows every plot, and gives each wheat as many. A pattern repeats the arrangement that it's given.
 - Only tested: that the shuffles are fair, and that each block and each trial is shuffled by itself.
 
 **Competing layouts are tested on the same soils.**
-- Proved: in a study, every layout gets one outcome for each field, and trials with the same number are harvested from the same soil and the same luck.
+- Proved: layouts that are tried on one set of fields each get one outcome for every field, and their trials with the same number have the same soil and the same luck.
 - Proved: a plot yields its wheat's true yield, plus the average soil and luck of its own ground. No other ground or wheat has a say. A wheat's total is the sum of its own plots.
 - Checked by the compiler: package.stet lets only study.stet grow a field from a seed, and only reader.stet ask it for the 500.
-- Only tested: that the page gives a chapter's layouts one study, and how patches, orchards and streaks become soil.
+- Only tested: that a chapter's layouts are all given the same set of fields, and how patches, orchards and streaks become soil.
 
 **The verdict uses only harvested yields, and there's no clear winner when differences are within the estimated noise.**
-- A winner needs four plots of each wheat, so four blocks. With fewer, the page says so and draws no band of noise, and the trial scores as unclear. The chapters that go by face value name the wheat on top all the same.
-- Proved: the noise and the verdict depend only on the yields, and on whether they grew in blocks. Its words depend only on those and the unit. A harvest counts as blocked exactly when it was sown in blocks.
+- A winner needs four plots of each wheat, so four blocks. With fewer, the page says so and draws no band of noise, and the trial scores as unclear. At face value, one plot of each is enough.
+- Proved: the noise and the verdict depend only on the yields, and on whether they grew in blocks. The verdict's words depend only on those and the unit. A harvest counts as blocked exactly when it was sown in blocks.
 - Checked by the compiler: the verdict, its words, its view, the chart and each figure of a report's table are in site/src/office. package.stet lets that folder import nothing from the rest of the page, and read nothing from the browser, so they know only what they're handed. It also stops the layouts from calling the code that knows the soil, the true yields or which wheat is best. It can't limit who reads a constant, so none of those is one.
-- Only tested: that the stage hands them just the harvest on its plots, the unit, and whether the chapter goes by face value. That's read back in each chapter, at each setting of each dial, and in each column of a report.
-- Proved: the headline says that a wheat wins exactly when it leads every other by more than the noise, and otherwise says "No clear winner". No wheat wins on a tie, or with fewer than four plots. The earlier chapters' headline names the wheat that's on top, or a tie.
-- Proved: the total at which the band of noise starts is the second highest, and a wheat passes that by more than the noise exactly when it wins.
-- Only tested: the size of the noise, which is the least significant difference at 5%. The proofs would hold for any size. It's compared with a textbook analysis of variance, for four to eight plots of each wheat and for up to 40 pooled blocks, with Student's t worked out afresh. Among equal wheats that are shuffled over a full field, it lets a winner through in under 5% of trials. Four blocks can still be fooled: on the strongest orchard, at an edge of 1, four squares name a wrong winner in 19 trials of 500.
+- Only tested: that the page hands that folder just the harvest on its plots, the unit, and whether the chapter goes by face value. That's read back in each chapter, at each setting of each dial, and in each column of a report.
+- Proved: the headline says that a wheat wins exactly when it leads every other by more than the noise, and otherwise says "No clear winner". No wheat wins on a tie, or with fewer than four plots. At face value, it names the wheat that's on top, or a tie.
+- Proved: a wheat wins exactly when it passes the runner-up by more than the noise, which is what the chart's band is there to show.
+- Only tested: the size of the noise. The proofs would hold for any size, even one that no wheat could beat. It's the least significant difference at 5%, rounded down to a tenth of a bushel in a wheat's total. It's compared with a textbook analysis of variance, for four to eight plots of each wheat and for up to 40 pooled blocks, with Student's t worked out afresh. Among equal wheats that are shuffled over a full field, it lets a winner through in under 5% of trials. Four blocks can still be fooled: on the strongest orchard, at an edge of 1, four squares name a wrong winner in 19 trials of 500.
 
 **Wherever there's a noise, a wheat is starred exactly when no other leads it by more than that. It wins exactly when it alone is starred.**
 - With no clear winner, the verdict names the starred wheats as still in the running. At face value, or below four blocks, there are no stars and no such sentence.
-- Proved: both rules, for the stars that come with a verdict. A wheat without a star yielded less than each that has one. There are no stars at face value or below four blocks, and a verdict has the extra sentence exactly when there's a noise and no winner.
-- Only tested: the names in that sentence, and that the chart and the table draw those stars.
+- Proved: both rules. A wheat without a star yielded less than each that has one. There are no stars at face value or below four blocks, and a verdict has the extra sentence exactly when there's a noise and no winner.
+- Only tested: the names in that sentence.
 
 **A report uses each harvested plot of its own fields once, and nothing else. Competing layouts get the same fields.**
 - In "One field is not enough", a report has one to five fields, and is judged as one trial of all their blocks. There are always 500 reports. Report 7 has field 7 and those that follow, and field 1 follows field 500. Every other chapter goes by single fields.
 - Proved: a report's fields follow one another, none comes twice, and they don't depend on the layout. Each is sown and harvested just as it is by itself. Pooling joins their blocks and nothing else, so a wheat's total is the sum of its plots in them. A report's outcome is that of the pooled harvest, and with one field it's that field's own.
-- Only tested: that the page asks for the report and the number of fields that she chose, and that the table and the map show those fields.
 
 **Subtracting the printed figures never contradicts a star or the words.**
-- The stated lead is the difference of the printed averages. Figures take the fewest decimal places, from one to three in bushels and from two to four in tonnes, that show any lead above zero and each wheat's gap to the top average on its true side of the noise, also after a tie. A gap that equals the noise takes at least two in bushels and three in tonnes, and the noise is printed as the same figure. Each column of a report's table has its own places. Rounding never decides a verdict or a star.
-- Proved, in both units: an average is rounded to the nearest, and so is the noise unless a gap equals it. The lead is the difference of the top two averages once they're rounded. With up to 40 plots of each wheat, which is all that five fields hold, that lead is above zero, and each wheat's gap to the top is over, under or level with the printed noise just as its true gap is. So a wheat is starred exactly when its printed gap is no more than the printed noise, and wins exactly when its printed lead is more.
-- Only tested: that the places are the fewest, and that the sentence, the chart and the table write out those numbers with the right words.
+- The stated lead is the difference of the printed averages. Rounding never decides a verdict or a star.
+- Figures take one to three decimal places in bushels, and two to four in tonnes. They take the fewest that show any lead above zero, and each wheat's gap to the top average on its true side of the noise, also after a tie. Each column of a report's table has its own places.
+- A gap that equals the noise takes at least two places in bushels and three in tonnes, and the noise is printed as the same figure.
+- Proved, in both units and for up to five full fields: a verdict's lead is the difference of the top two rounded averages, and is above zero. A wheat is starred exactly when its rounded gap to the top is no more than the rounded noise, and wins exactly when its lead is more.
+- Proved: the noise is rounded to the nearest, unless a gap equals it. But it has already been rounded down, as above, so the printed figure can be under a textbook's in its last places.
+- Only tested: that the places are the fewest, and that those are the numbers that get printed.
+- Not proved: the table of true yields in her first trial. In tonnes it breaks this rule, since Cricket is said to be best by 0.27 and the table has 4.30 and 4.04.
 
 **Every amount of grain is in the chosen unit, and the unit changes no winner, star, dot, count or percentage.**
 - A bushel an acre is 0.06725 tonnes a hectare, as the closing note says in either unit. A yield or an average is converted as it was harvested, and rounded once. Tonnes normally take two decimal places, and a half goes up.
 - Every visit starts in bushels. Switching leaves her where she was, and isn't a step to undo.
-- Proved: a harvest gets the same headline, stars and wheats still in the running in either unit, and its report is in the unit that was asked for. A yield or an average is its exact amount in that unit, rounded to the nearest with a half going up.
-- Only tested: that the page hands the chosen unit to every figure and sentence, the chart's marks, the dials, and the switch itself. The scores are never handed the unit, and tests switch there and back in every chapter, to see that they and her place stay as they were and that the bushels come back the same.
+- Proved: a harvest gets the same headline, stars and wheats still in the running in either unit. Converting a yield or an average gives its exact amount in that unit, rounded to the nearest with a half going up.
+- Only tested: that every figure and sentence is in the chosen unit, including the verdict's, the chart's marks and the dials. Tests also switch there and back in every chapter, to see that the scores and her place stay as they were, and that the bushels come back the same.
 
 **A trial is scored against the truly best wheat.**
-- Proved: the best wheat has the highest true yield. A trial is marked right exactly when that wheat wins, and wrong exactly when another does. With no winner, it leans right exactly when the best wheat is on top. At face value, it's right exactly when the best wheat is on top.
+- Proved: the best wheat has the highest true yield. A trial is marked right exactly when that wheat wins, and wrong exactly when another does. With no winner, it's marked "unclear, best on top" exactly when the best wheat is on top. At face value, it's right exactly when the best wheat is on top.
 - Proved: the order of the dots has every trial once, from the best outcome to the worst.
 - Only tested: the counts and percentages, that an empty field has none, and which chapters go by face value.
 
 **Drawing a block costs her only the blocks that she draws on.**
-- Proved: a plot that's picked joins the draft if it touches it, and otherwise starts a new one. Picking one that's in the draft drops it and those after it. A drag adds the plots that can join, and passes over the rest. The fourth plot makes a block, which replaces just the blocks that it overlaps, and no other pick changes a block.
+- Proved: a plot that she picks joins her half-drawn block if they share a side, and otherwise starts a new one. Picking a plot again drops it and those picked after it. A drag adds the plots that can join, and passes over the rest. The fourth plot makes a block, which replaces just the blocks that it overlaps, and no other pick changes a block.
 - Only tested: how pointers and keys become picks, Undo, saving, the keys that move the focus, and the count and outlines of fallow plots.
 
 **The reader names a winner before the soil is revealed.**
-- Proved: her trial starts with the soil hidden, and allows it to show exactly when she has harvested and then named a wheat. Arranging, harvesting and naming each change nothing else. She can't rearrange after the harvest, or change her pick.
+- Proved: the soil starts hidden, and may be shown exactly when she has harvested and then named a wheat. Arranging, harvesting and naming each change nothing else. She can't rearrange after the harvest, or change her pick.
 - Only tested: that the page goes by this, for the soil and for the rest of the story.
 
-Nothing that's drawn is proved, and nor is what reader.stet and drawing.stet hand to the rules. Page tests read back the plots, fences, chart, table, verdicts and scores.
-
-The proofs are about calls that return. Some indexes and sums are only checked as the page runs, such as that a field has soil for every cell, and that the table of t is long enough. The claims also take the grid's rows and columns, and the four true yields, as the code defines them.
+The proofs don't rule out a crash. Some indexes and sums are only checked as the page runs, such as that a field has soil for every cell, and that the table of t is long enough. The claims also take the grid's rows and columns, and the four true yields, as the code defines them.
 
 ## What the brief left open
 
