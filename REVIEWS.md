@@ -42,3 +42,43 @@ Each starts from a first visit: harvest, and name Bluejay.
 - **Should the printed noise be the textbook's figure?** It can be a little under the least significant difference that the closing note says it is, by up to 0.025 bushels. Field 301 of "Know when you can't tell" prints 0.4514 tonnes, where a grower who works it out gets 0.452. About one printed noise in twenty differed from mine, and no star or winner did. The tickets' cases in which a gap equals the noise depend on this.
 - **Should Clear be final after a reload?** Draw some blocks, Clear and reload, and Undo can't bring them back. A change in another tab ends Undo too. README.md says so, but the page doesn't warn her.
 - **Is four blocks enough?** README.md's 19 wrong winners in 500, on the strongest orchard at an edge of 1, is right. No four of the ready-made blocks did worse, on any one flaw at its strongest. A full field of them had 9 at most.
+
+## 2027-01-08, a second look, at 0bb28a9
+
+The code is the same as above, so those five bugs are still open. I tried the released page in headless Chromium, where that review hadn't looked. Phones and contrast themes were emulated, and no screen reader was used.
+
+- I checked the pictures against the figures. On 500 fields of each of two grounds, the soil map matched every plot's soil, and the chart's dots, bars and band stood where the scale says. So did the bars in tonnes, on one of them. Each of 167 clicked dots brought up a trial of its color.
+- I tried the proved rules of drawing and blocks with 300 random taps, drags and Undos by mouse, and 300 by touch, against a model of my own. The blocks and picks agreed, and every block had each wheat once.
+- I dragged the wheats into all 24 arrangements, and reshuffled 100 times. The scores bore out the story's words each time. Over 500 fields, neither kind of shuffle favored a wheat on any plot.
+- Her blocks survived going Back to a tab, and waking a frozen one, after another tab had drawn. Drawing with storage blocked, 300 Undos in a row, and harvesting with a wheat lifted all worked. With the processor slowed six times, nothing that I timed took two seconds.
+- I went through the story by keyboard alone, and tried dark mode, contrast themes and larger type.
+
+I found no wrong figure or verdict, and no lost blocks.
+
+### Bugs, worst first
+
+They're numbered on from the last review's. Each starts from a first visit: harvest, and name Bluejay.
+
+**6. By keyboard alone, going from a chapter's controls to the unit switch loses her place.**
+- Input: this is the ticket's case 3 with no pointer, at 1280x800. Tab to "Our surveyor's blocks" in "Redraw the blocks", and press Enter. Tab to "252 right winner", and press Enter four times, for field 8. Shift+Tab to "t/ha", and press Enter.
+- Right: "It's still that field and layout". The ticket says that the switch works by keyboard in every chapter, and that switching leaves her where she was.
+- Seen: the switch is 60 presses away, and the story scrolls back with the focus. She arrives in "Your own trial", on "Your field · Four big plots". Tabbing forward ends there too. P and then Shift+Tab keeps the chapter, but swaps the surveyor's blocks for hers. From the last chapter's first dial it's 73 presses, and ends in "Your own trial" again. The case passes if she first clicks on the stage, as its test does.
+- It's the same the other way. Press Enter on the trail's "Go to Now you be the ground", and Tab toward the dials. The fifth press throws her back to "Your own trial".
+
+**7. In a contrast theme, the chart is empty.**
+- Input: turn on forced colors, as Windows' contrast themes do, light or dark. At 1280x800, go to "Know when you can't tell".
+- Right: she can see what the chapter tells her to look at: "each dot is a plot and each bar an average. The band of noise starts at the runner-up."
+- Seen: there are no dots, bars or band, only the names, the figures and one dashed line. The soil's key and the counts lose their swatches, so nothing says which shade is rich or which dots are which. The chosen layout's "20% clear and right" is green and gray on the highlight color, and can hardly be read.
+
+**8. With large type on a laptop, both ends of the stage are out of sight.**
+- Input: set the browser's font size to 24, which is Chromium's "Very large". At 1366x657, which is about what a 1366x768 screen leaves for the page, go to "One field is not enough".
+- Right: she can use the switch, step through the reports, and read the noise that the stars go by.
+- Seen: the stage overruns the window by 72 pixels at each end, and stays put as she scrolls. The switch and the trail are wholly hidden, and the caption and its arrows nearly so. The table ends at Damson, without its Noise row or key. This is like bug 3, but in a window that's fine at the usual size of type. At 1280x800 the large type fits.
+
+Bug 4 is also wider than it says: at 640x360, even report 1's caption ends "Your blocks · Fiel…".
+
+### For the owner to decide
+
+- **Should a swipe over the field redraw her blocks in "One field is not enough"?** In the earlier chapters that swipe scrolls the story, and this one's words don't mention drawing. At 844x390, one swipe up the sixth column replaced two squares with a column, left four plots fallow, and was saved. Undo brings them back, but it's off the screen in the chapter before.
+- **Should the drawing tools follow a reader who isn't using keys?** At 390x800, tap "Rows" and scroll on to the next chapter. The tools, with Clear among them, float over the surveyor's score. README.md says that they float while they have the focus, but she never asked for them.
+- **Should "Shuffle again" change the later chapters' scores?** It also deals her blocks and the surveyor's afresh, and neither the page nor README.md says so. Over 100 presses, the surveyor's 252 right winners that she's asked to match ranged from 248 to 296, and her squares' 79 from 63 to 100.
