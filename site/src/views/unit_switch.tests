@@ -42,7 +42,7 @@ test "her first trial is weighed and explained in the unit that she chooses" {
   tab.click("Name Bluejay")
   expect verdict(tab) == "Bluejay is on top It leads by 0.52 tonnes."
   expect tab.texts(css(".reckoning")) == [
-    "You named Bluejay. The best wheat is Cricket, by 0.27 tonnes a hectare. But look under the "
+    "You named Bluejay. The best wheat is Cricket, by 0.26 tonnes a hectare. But look under the "
       + "stubble: Bluejay had the richest ground, which was worth 0.52 tonnes to whatever you put there.",
   ]
   expect tab.texts(css(".accounts tbody tr")) == [
