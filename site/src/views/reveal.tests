@@ -1,0 +1,56 @@
+import test_tabs { BrowserTab, css, open_tab }
+import office/unit { Unit }
+import office/wheat { Wheat }
+import ../steps { harvest_and_name, verdict }
+
+with test_tabs
+
+// A printed figure, in ten thousandths of its unit.
+fn amount_of(figure: Str) -> Int {
+  number = figure.replace("−", "-").to_float() else panic("{figure} isn't a figure")
+  (number * 10_000.0).round().to_int() else panic("{figure} is too large")
+}
+
+fn amount_after(words: Str, lead_in: Str) -> Int {
+  amount_of(words.cut_text(lead_in).1?.cut(' ').0 else panic("{words} doesn't say {lead_in}"))
+}
+
+// The true yields are column 0.
+fn column(tab: BrowserTab, at: Int) -> List<Int> {
+  tab.texts(css(".accounts tbody tr > :nth-child({at + 2})")).map(figure => amount_of(figure))
+}
+
+fn top_gap(amounts: [Int]) -> Int { amounts.sorted()[3] - amounts.sorted()[2] }
+
+// Carrying each wheat to each quarter gives the table every row that it can have.
+test "each amount in the words of her first trial can be worked out from its table, in any unit" {
+  set_time_limit(300s)
+  (wheat, quarter) = (each(Wheat.all), each(0..4))
+  tab = open_tab("/")
+  tab.press_in("Move {wheat.title}", "space")
+  for _ in quarter..Int(wheat) { tab.press("left") }
+
+  for _ in Int(wheat)..quarter { tab.press("right") }
+
+  tab.press("space")
+  harvest_and_name(tab, "Bluejay")
+  for unit in Unit.all {
+    tab.click(unit.title)
+    words = tab.texts(css(".reckoning"))[0]
+    [worth, soil, luck, harvested] =
+      [0, 1, 2, 3].map(at => column(tab, at)) else panic("it has four")
+    expect amount_after(words, ", by ") == top_gap(worth)
+    expect amount_after(words, "was worth ") == soil.max()
+    expect amount_after(verdict(tab), "leads by ") == top_gap(harvested)
+
+    excused = if unit == :bushels {
+      0
+    } else {
+      amount_after(tab.texts(css(".rounding"))[0], "sum ")
+    }
+
+    for row in 0..4 {
+      expect (worth[row] + soil[row] + luck[row] - harvested[row]).abs() <= excused
+    }
+  }
+}
