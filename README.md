@@ -53,7 +53,7 @@ The proofs cover what's worked out, and stop short of the screen. That the page 
 - Proved, in both units and for up to five full fields: a verdict's lead is the difference of the top two rounded averages, and is above zero. A wheat is starred exactly when its rounded gap to the top is no more than the rounded noise, and wins exactly when its lead is more.
 - Proved: the noise is rounded to the nearest, unless a gap equals it. But it has already been rounded down, as above, so the printed figure can be under a textbook's in its last places.
 - Only tested: that the places are the fewest, and that those are the numbers that get printed.
-- Not proved: the table of true yields in her first trial. In tonnes it breaks this rule, since Cricket is said to be best by 0.27 and the table has 4.30 and 4.04.
+- Only tested: that the amounts in her first trial's words follow from its table, with each wheat on each quarter. Cricket's edge there is the difference of the top two true yields as they're printed, so 0.26 tonnes. The last chapter's dial has no table beside it, and converts the same 4 bushels to 0.27.
 
 **Every amount of grain is in the chosen unit, and the unit changes no winner, star, dot, count or percentage.**
 - A bushel an acre is 0.06725 tonnes a hectare, as the closing note says in either unit. A yield or an average is converted as it was harvested, and rounded once. Tonnes normally take two decimal places, and a half goes up.

@@ -8,6 +8,13 @@ pub fn weight(tenths: Int, unit: Unit) -> Text {
   written(average(tenths, 1, unit, usual_places(unit)), usual_places(unit))
 }
 
+// What she gets by subtracting one printed yield from another. Whole bushels have no decimal place.
+pub fn printed_gap(high: Int, low: Int, unit: Unit) -> Text {
+  places = usual_places(unit)
+  gap = written(average(high, 1, unit, places) - average(low, 1, unit, places), places)
+  gap.strip_suffix(".0") else gap
+}
+
 // A setting that goes by whole bushels per acre, and so needs no decimal place in bushels.
 pub fn setting(bushels: Int, unit: Unit) -> Text {
   if unit == :bushels { "{bushels}" } else { weight(bushels * 10, unit) }
@@ -124,6 +131,10 @@ expect weight(678, :bushels) == "67.8" and weight(600, :bushels) == "60.0"
 
 // These last two are 4.035 and 1.345, so they go up.
 expect [0, 678, 600, 200].map(tenths => weight(tenths, :tonnes)) == ["0.00", "4.56", "4.04", "1.35"]
+
+// The gap of 4 bushels is 0.269 tonnes, but its ends are printed as 4.30 and 4.04.
+expect printed_gap(640, 600, :tonnes) == "0.26" and printed_gap(640, 600, :bushels) == "4"
+expect printed_gap(645, 600, :bushels) == "4.5" and printed_gap(749, 600, :tonnes) == "1.00"
 
 expect average(508, 8, :bushels, 1) == 64
   and average(56, 3, :bushels, 2) == 187

@@ -2,7 +2,7 @@
 import fields
 import extra/data_table
 import office/badge { WheatName }
-import office/figures { setting, signed_weight, weight }
+import office/figures { printed_gap, signed_weight, weight }
 import office/wheat { Wheat }
 import ../reader
 import ../rules/crop
@@ -36,11 +36,12 @@ pub view Reveal(pick: Wheat) {
   live accounts = Wheat.all.map(wheat => account_of(reader.own_trial, wheat))
 
   favored = @accounts.max_by(account => account.soil) else return
+  [_, _, second, best] = @accounts.map(account => account.worth).sorted() else return
 
   <h2>{headline(pick == crop.best(), pick == favored.wheat)}</h2>
   <p class="reckoning">
     "You named {pick.title}. The best wheat is " <b>{crop.best().title}</b>
-    ", by {setting(story.usual_edge, reader.unit)} {reader.unit.name} {reader.unit.per_area}. "
+    ", by {printed_gap(best, second, reader.unit)} {reader.unit.name} {reader.unit.per_area}. "
     "But look under the stubble: {favored.wheat.title} had the richest ground, which was worth "
     "{weight(favored.soil, reader.unit)} {reader.unit.name} to whatever you put there."
   </p>

@@ -22,17 +22,18 @@ fn column(tab: BrowserTab, at: Int) -> List<Int> {
 
 fn top_gap(amounts: [Int]) -> Int { amounts.sorted()[3] - amounts.sorted()[2] }
 
-// Carrying each wheat to each quarter gives the table every row that it can have.
+// Four rotations put each wheat on each quarter, which gives the table every row that it can have.
 test "each amount in the words of her first trial can be worked out from its table, in any unit" {
-  set_time_limit(300s)
-  (wheat, quarter) = (each(Wheat.all), each(0..4))
+  set_time_limit(120s)
+  turns = each(0..4)
   tab = open_tab("/")
-  tab.press_in("Move {wheat.title}", "space")
-  for _ in quarter..Int(wheat) { tab.press("left") }
+  tab.set_reduced_motion(true)
+  for wheat in reverse Wheat.all[4 - turns..] {
+    tab.press_in("Move {wheat.title}", "space")
+    for key in ["left", "left", "left", "space"] { tab.press(key) }
+  }
 
-  for _ in Int(wheat)..quarter { tab.press("right") }
-
-  tab.press("space")
+  expect tab.texts(css(".stake"))[turns] == "Amber"
   harvest_and_name(tab, "Bluejay")
   for unit in Unit.all {
     tab.click(unit.title)
