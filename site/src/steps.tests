@@ -20,6 +20,13 @@ pub fn open_story() -> BrowserTab {
 
 pub fn go_to(tab: BrowserTab, chapter: Chapter) { tab.click("Go to {chapter.title}") }
 
+pub fn staged(tab: BrowserTab) -> Chapter { Chapter.all[tab.count(css("nav .passed")) - 1] }
+
+pub fn scroll(tab: BrowserTab, pixels: F64) {
+  tab.scroll_by(css(".caption"), 0.0, pixels)
+  wait(100ms)
+}
+
 pub fn open_reports() -> BrowserTab {
   tab = open_story()
   go_to(tab, :pool)

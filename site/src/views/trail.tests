@@ -1,14 +1,9 @@
 import random
-import test_tabs { BrowserTab, css, wait }
+import test_tabs { css }
 import ../rules/story { Chapter }
-import ../steps { caption, go_to, open_story }
+import ../steps { caption, go_to, open_story, scroll, staged }
 
 with test_tabs
-
-fn scroll(tab: BrowserTab, pixels: F64) {
-  tab.scroll_by(css(".caption"), 0.0, pixels)
-  wait(100ms)
-}
 
 test "after a last look at the streak's scores, she scrolls on and can draw" {
   set_time_limit(120s)
@@ -22,8 +17,6 @@ test "after a last look at the streak's scores, she scrolls on and can draw" {
   scroll(tab, tab.bounding_box(css("#redraw")).y)
   expect caption(tab) == "Field 1 of 500 · Your blocks" and tab.count(css(".pad")) == 1
 }
-
-fn staged(tab: BrowserTab) -> Chapter { Chapter.all[tab.count(css("nav .passed")) - 1] }
 
 test "however she scrolls and clicks, the stage shows a chapter that's in the window" {
   set_time_limit(180s)

@@ -1,0 +1,80 @@
+import test_tabs { BrowserTab, css, wait }
+import ../rules/story { Chapter }
+import ../steps { caption, fence_in, go_to, open_story, scroll, staged, step_on, verdict }
+
+with test_tabs
+
+fn resize(tab: BrowserTab, size: (Int, Int)) {
+  tab.resize(size.0, size.1)
+  wait(100ms)
+}
+
+fn open_at(size: (Int, Int)) -> BrowserTab {
+  tab = open_story()
+  resize(tab, size)
+  tab
+}
+
+// How much of the window's room for words this part of the page takes up, from 0 to 1.
+fn share_of_view(tab: BrowserTab, part: Str, size: (Int, Int)) -> F64 {
+  (box, stage) = (tab.bounding_box(css(part)), tab.bounding_box(css(".stage")))
+  top = if part.starts_with("#") and stage.x < box.x { stage.height } else { 0.0 }
+  (min(box.y + box.height, F64(size.1)) - max(box.y, top)) / (F64(size.1) - top)
+}
+
+test "turning a phone or resizing a window keeps her field, and scrolling carries on from there" {
+  set_time_limit(180s)
+  sizes: List<(Int, Int)> = each(
+    [(390, 800), (844, 390), (390, 800)],
+    [(1280, 800), (1280, 900), (1920, 1000), (1024, 640)],
+  )
+
+  tab = open_at(sizes[0])
+  go_to(tab, :redraw)
+  tab.click(css("#redraw .layout-surveyed .title"))
+  for _ in 1..8 { step_on(tab) }
+
+  for size in sizes[1..] {
+    resize(tab, size)
+    for pixels in [0.0, 10.0, -20.0, 10.0] {
+      scroll(tab, pixels)
+      expect caption(tab) == "Field 8 of 500 · Our surveyor's blocks"
+      expect verdict(tab) == "Cricket wins Cricket leads by 5.5 bushels, beyond the noise of 4.2."
+      expect share_of_view(tab, "#redraw", size) > 0.9
+    }
+  }
+
+  while staged(tab) == :redraw { scroll(tab, 100.0) }
+
+  expect staged(tab) == :pool
+}
+
+test "turning a phone keeps her report, and the field that's on the map" {
+  set_time_limit(120s)
+  tab = open_at((390, 844))
+  go_to(tab, :pool)
+  tab.click("2 fields")
+  for _ in 1..6 { step_on(tab) }
+
+  tab.click("Table of yields")
+  tab.click("Field 7")
+  for size in [(844, 390), (390, 844)] {
+    resize(tab, size)
+    expect caption(tab) == "Report 6 of 500 · Your blocks · Field 7"
+    expect verdict(tab) == "Cricket wins Cricket leads by 6.9 bushels, beyond the noise of 4.3."
+  }
+}
+
+test "each chapter stays on the stage through both turns, and so does a half-drawn block" {
+  set_time_limit(180s)
+  tab = open_at((390, 844))
+  for chapter in Chapter.all {
+    go_to(tab, chapter)
+    if chapter == :redraw { fence_in(tab, [0, 1]) }
+    for size in [(844, 390), (390, 844)] {
+      resize(tab, size)
+      expect staged(tab) == chapter and share_of_view(tab, "#{chapter.name}", size) > 0.9
+      if chapter == :redraw { expect tab.has_text(css(".progress"), "2 of 4 plots picked") }
+    }
+  }
+}
