@@ -1,6 +1,9 @@
-import test_tabs { BrowserTab, css, wait }
+import random
+import test_tabs { BrowserTab, css, open_tab, wait }
 import ../rules/story { Chapter }
-import ../steps { caption, fence_in, go_to, open_story, scroll, staged, step_on, verdict }
+import ../steps {
+  caption, fence_in, go_to, harvest_and_name, open_story, scroll, staged, step_on, verdict,
+}
 
 with test_tabs
 
@@ -76,5 +79,69 @@ test "each chapter stays on the stage through both turns, and so does a half-dra
       expect staged(tab) == chapter and share_of_view(tab, "#{chapter.name}", size) > 0.9
       if chapter == :redraw { expect tab.has_text(css(".progress"), "2 of 4 plots picked") }
     }
+  }
+}
+
+fn random_size(edit rng: random.Rng) -> (Int, Int) {
+  match rng.below(3) {
+    0 => (360 + rng.below(470), 640 + rng.below(560))
+    1 => (640 + rng.below(300), 300 + rng.below(130))
+    _ => (1000 + rng.below(920), 500 + rng.below(600))
+  }
+}
+
+test "wherever she has scrolled to, no change of size changes the stage or takes away its words" {
+  set_time_limit(300s)
+  var rng = random.new(each(1, 2))
+  var size = random_size(edit rng)
+  tab = open_at(size)
+  for chapter in Chapter.all[1..] {
+    go_to(tab, chapter)
+    scroll(tab, (rng.float() - 0.6) * F64(size.1))
+    if staged(tab) != :plant { step_on(tab) }
+    before = (staged(tab), caption(tab), verdict(tab))
+    for _ in 0..3 {
+      size = random_size(edit rng)
+      resize(tab, size)
+      for pixels in [10.0, -20.0, 10.0] {
+        scroll(tab, pixels)
+        expect (staged(tab), caption(tab), verdict(tab)) == before
+      }
+
+      expect share_of_view(tab, "#{before.0.name}", size) > 0.6
+    }
+  }
+}
+
+test "she stays on the cover, on the closing words, or on a trial that she hasn't harvested" {
+  set_time_limit(180s)
+  part = each(".cover", ".ending", "#plant")
+  tab = open_tab("/")
+  tab.set_reduced_motion(true)
+  if part == ".ending" { harvest_and_name(tab, "Bluejay") }
+  tab.scroll_by(css(".caption"), 0.0, tab.bounding_box(css(part)).y)
+  for size in [(390, 800), (844, 390), (390, 800), (1920, 1000), (780, 304), (1280, 800)] {
+    resize(tab, size)
+    expect share_of_view(tab, part, size) > 0.6
+  }
+}
+
+// Here the bars change the chapters' heights too, as they do in only some phones' browsers.
+test "as a phone's bars come and go, the words move only as she scrolls, and the chapters keep up" {
+  set_time_limit(300s)
+  (width, height) = each((390, 744), (844, 334))
+  tab = open_at((width, height))
+  go_to(tab, :noise)
+  var step = 0
+  while staged(tab) != :shuffle {
+    chapter = staged(tab)
+    box = tab.bounding_box(css("#{chapter.name}"))
+    expect box.y + box.height > F64(height) * 0.65 - 80.0
+    step += 1
+    resize(tab, (width, height + step % 2 * 56))
+    expect staged(tab) == chapter
+    scroll(tab, 25.0)
+    expect tab.bounding_box(css("#{chapter.name}")).y.is_near(box.y - 25.0, 1.0)
+    expect Int(staged(tab)) - Int(chapter) is 0 | 1
   }
 }
