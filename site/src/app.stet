@@ -4,6 +4,7 @@ import ./views/chapters { Chapters }
 import ./views/cover { Cover }
 import ./views/ending { Ending }
 import ./views/first_trial { FirstTrial }
+import ./views/place { PlaceKeeper }
 import ./views/redraw
 import ./views/stage { Stage }
 
@@ -18,6 +19,7 @@ view Page() {
       </div>
     </div>
     if reader.own.shows_soil() { <Ending/> }
+    <PlaceKeeper/>
     <tooltips.Tooltips/>
   </main>
 }

@@ -96,7 +96,7 @@ test "wherever she has scrolled to, no change of size changes the stage or takes
   var size = random_size(edit rng)
   tab = open_at(size)
   for chapter in Chapter.all[1..] {
-    go_to(tab, chapter)
+    tab.press_in("Go to {chapter.title}", "enter")
     scroll(tab, (rng.float() - 0.6) * F64(size.1))
     if staged(tab) != :plant { step_on(tab) }
     before = (staged(tab), caption(tab), verdict(tab))
