@@ -27,6 +27,20 @@ pub fn scroll(tab: BrowserTab, pixels: F64) {
   wait(100ms)
 }
 
+pub fn press_all(tab: BrowserTab, keys: Str) {
+  for key in keys.words() { tab.press(key) }
+
+  wait(100ms)
+}
+
+// Whether what has the focus is in the window, and isn't behind the stage.
+pub fn can_see_focus(tab: BrowserTab, window_height: Int) -> Bool {
+  focus = tab.bounding_box(css(":focus"))
+  is_clear =
+    tab.count(css(".stage :focus")) == 1 or not focus.overlaps(tab.bounding_box(css(".stage")))
+  is_clear and -1.0 < focus.y < F64(window_height) - focus.height + 1.0
+}
+
 pub fn open_reports() -> BrowserTab {
   tab = open_story()
   go_to(tab, :pool)

@@ -1,17 +1,11 @@
-import test_tabs { BrowserTab, css, open_blank_tab, wait }
+import test_tabs { BrowserTab, css, open_blank_tab }
 import ../rules/story { Chapter }
-import ../steps { caption, counts, go_to, harvest_and_name, open_story, shows_block, sown, step_on }
+import ../steps { can_see_focus, caption, counts, go_to, harvest_and_name, open_story, press_all, shows_block, sown, step_on }
 
 with test_tabs
 
 // Its label would match its tooltip too, which shows while it has the focus.
 const undo_button = css("[aria-label=Undo]")
-
-fn press_all(tab: BrowserTab, keys: Str) {
-  for key in keys.words() { tab.press(key) }
-
-  wait(100ms)
-}
 
 fn is_staged(tab: BrowserTab, title: Str) -> Bool {
   tab.attribute("Go to {title}", "aria-current") == "true"
@@ -35,14 +29,6 @@ test "by the keyboard alone, she fences a block, undoes it and goes back to the 
 
   expect tab.count(css(".rail")) == 8 and shows_block(tab, [0, 1, 8, 9])
   expect counts(tab, "#redraw .layout-drawn") == [79, 383, 38, 0]
-}
-
-// Whether what has the focus is in the window, and isn't behind the stage.
-fn can_see_focus(tab: BrowserTab, window_height: Int) -> Bool {
-  focus = tab.bounding_box(css(":focus"))
-  is_clear =
-    tab.count(css(".stage :focus")) == 1 or not focus.overlaps(tab.bounding_box(css(".stage")))
-  is_clear and -1.0 < focus.y < F64(window_height) - focus.height + 1.0
 }
 
 test "wherever she can draw, a key goes to the tools and a key comes back, and nothing is lost" {
