@@ -1,6 +1,8 @@
 import test_tabs { BrowserTab, css }
 import ../rules/story { Chapter }
-import ../steps { caption, open_story, press_all, staged, verdict }
+import ../steps {
+  can_see_focus, caption, go_to, open_story, press_all, scroll, staged, step_on, verdict,
+}
 
 with test_tabs
 
@@ -39,4 +41,69 @@ test "from the trail, Tab leads to the last chapter's dials, and the switch is a
   press_all(tab, "u enter u")
   expect tab.is_focused("Patches") and tab.texts(css(".dials .muted"))[0] == "0.40 t"
   expect staged(tab) == :workshop
+}
+
+fn expect_round_trip(tab: BrowserTab, window_height: Int) {
+  before = (tab.name_of(css(":focus")), staged(tab), caption(tab))
+  was_in_sight = can_see_focus(tab, window_height)
+  press_all(tab, "u")
+  expect tab.count(css(".units :focus")) == 1 and can_see_focus(tab, window_height)
+  press_all(tab, "u")
+  expect (tab.name_of(css(":focus")), staged(tab), caption(tab)) == before
+  expect can_see_focus(tab, window_height) == was_in_sight
+}
+
+test "Tab visits each control of a chosen chapter, and each is a key from the switch" {
+  set_time_limit(400s)
+  (width, height) = each((1280, 800), (375, 667), (844, 390))
+  tab = open_story()
+  tab.resize(width, height)
+  for chapter in Chapter.all[1..] {
+    tab.press_in("Go to {chapter.title}", "enter")
+    step_on(tab)
+    tab.press_in("Go to {chapter.title}", "enter")
+    place = caption(tab)
+    for _ in 0..tab.count(css("#{chapter.name} :is(button:enabled, input)")) {
+      press_all(tab, "tab")
+      expect tab.count(css("#{chapter.name} :focus")) == 1 and can_see_focus(tab, height)
+      expect staged(tab) == chapter and caption(tab) == place
+      expect_round_trip(tab, height)
+    }
+  }
+}
+
+test "Tab goes on from the switch, through the stage, to the chapter that's on it" {
+  set_time_limit(300s)
+  (width, height) = each((1280, 800), (844, 390))
+  tab = open_story()
+  tab.resize(width, height)
+  for chapter in Chapter.all[1..] {
+    go_to(tab, chapter)
+    tab.focus(tonnes)
+    while tab.count(css(".stage :focus")) == 1 { tab.press("tab") }
+
+    expect tab.count(css("#{chapter.name} :focus")) == 1 and staged(tab) == chapter
+  }
+}
+
+test "the trip keeps the stage from a control that's out of sight, or isn't in its chapter" {
+  set_time_limit(180s)
+  tab = open_story()
+  tab.press_in("Shuffle again", "enter")
+  scroll(tab, tab.bounding_box(css("#pool")).y)
+  step = css(".stage header [aria-label^=Next]")
+  expect staged(tab) == :pool and tab.is_focused("Shuffle again")
+  expect_round_trip(tab, 800)
+  tab.press_in(step, "enter")
+
+  // A plot, and then the tools that float over this chapter.
+  for keys in ["p right space", "t"] {
+    press_all(tab, keys)
+    expect_round_trip(tab, 800)
+  }
+
+  expect caption(tab).starts_with("Report 2") and tab.count(css(".pad [aria-pressed=true]")) == 1
+  tab.press_in(css("summary"), "enter")
+  press_all(tab, "")
+  expect_round_trip(tab, 800)
 }
