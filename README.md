@@ -74,9 +74,11 @@ The proofs cover what's worked out, and stop short of the screen. That the page 
 - Proved: the soil starts hidden, and may be shown exactly when she has harvested and then named a wheat. Arranging, harvesting and naming each change nothing else. She can't rearrange after the harvest, or change her pick.
 - Only tested: that the page goes by this, for the soil and for the rest of the story.
 
-**Turning or resizing the window never changes which trial is on the stage.**
+**Turning or resizing the window, or going to the switch and back, never changes which trial is on the stage.**
 - The story scrolls so that she's as far through the staged chapter as she was, and it fills the window. So it is for the cover and the closing words. If only the height changes, by no more than the 120 pixels that a phone's bars may take, the words stay where they are.
-- Only tested, with windows of random shapes at random places in the story. The tests stand in for a phone's bars by changing the window's height, and no real phone has been tried.
+- U takes the focus to the unit that isn't chosen, so that Enter switches, and U takes it back to the control that she left. Her first trial names the key, and it's shown beside the switch.
+- Choosing a chapter on the trail puts the focus at its start, so Tab leads to its controls, and it stays on stage while she tabs among them. Tab from the stage's last control leads there too.
+- Only tested: all of this, with windows of random shapes at random places in the story, and from every control of every chapter. The tests stand in for a phone's bars by changing the window's height, and no real phone has been tried.
 
 The proofs don't rule out a crash. Some indexes and sums are only checked as the page runs, such as that a field has soil for every cell, and that the table of t is long enough. The claims also take the grid's rows and columns, and the four true yields, as the code defines them.
 
@@ -99,6 +101,6 @@ The proofs don't rule out a crash. Some indexes and sums are only checked as the
 
 ## The code
 
-site/src/office has all that's concluded from a harvest, from the verdict's claims to its chart. Yields are kept and judged in tenths of a bushel per acre, and figures.stet converts them only to write them. The office can't open the page, so its views are tested in views/stage.tests, views/summary.tests and views/unit_switch.tests. The frame of a report's table is in views/summary.stet, since extra/data_table uses the browser, which the office may not. site/src/rules has the other rules and claims, and no vars or views. The layouts' lemmas are in its folder proofs. reader.stet and drawing.stet have the state, and site/src/views draws it. views/place.stet turns the chapters as she scrolls, and keeps her place as the window changes.
+site/src/office has all that's concluded from a harvest, from the verdict's claims to its chart. Yields are kept and judged in tenths of a bushel per acre, and figures.stet converts them only to write them. The office can't open the page, so its views are tested in views/stage.tests, views/summary.tests and views/unit_switch.tests. The frame of a report's table is in views/summary.stet, since extra/data_table uses the browser, which the office may not. site/src/rules has the other rules and claims, and no vars or views. The layouts' lemmas are in its folder proofs. reader.stet and drawing.stet have the state, and site/src/views draws it. views/place.stet turns the chapters as she scrolls, and keeps her place as the window changes. views/focus.stet moves the focus between the stage and the story.
 
 Of Stet's parts, it uses the look, extra/sortable, extra/data_table, extra/undo, icons, shortcuts and tooltips. It leaves two that might have fit. widgets/tabs shows one panel at a time, and rival layouts' scores have to be seen together. extra/sortable/dragging waits for a finger to rest and then carries one thing, while drawing a block has to start at once and gather several. The keys are named in plain `<kbd>` tags, since the shortcuts' KeyCaps asks the browser which platform it's on, and these keys are the same on all.

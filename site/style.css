@@ -59,6 +59,13 @@ h2 { margin: 0; font: 700 2rem / 1.1 var(--font-heading); letter-spacing: -.01em
 button.primary { min-height: 3rem; padding-inline: 1.5rem; font-size: 1rem }
 dfn { font-style: normal; font-weight: 700; box-shadow: inset 0 -.35em #e9a31955 }
 .segmented, .chapter > button { align-self: start }
+.chapter > [tabindex] { outline: none }
+.keys { margin-block: -.4rem; font-size: .8rem; line-height: 1.7 }
+
+/* A phone only spends room on the keys once a keyboard is in use. */
+@media (any-hover: none) and (any-pointer: coarse) {
+  body:not(:has(:focus-visible)) .keys { display: none }
+}
 
 @media (max-width: 860px) and (orientation: portrait) {
   .scrolly { display: block; min-height: 100vh; padding-inline: 1rem }

@@ -4,12 +4,18 @@ import ./views/chapters { Chapters }
 import ./views/cover { Cover }
 import ./views/ending { Ending }
 import ./views/first_trial { FirstTrial }
+import ./views/focus
 import ./views/place { PlaceKeeper }
 import ./views/redraw
 import ./views/stage { Stage }
 
 view Page() {
-  <main on.keydown={redraw.jump(event)}>
+  <main
+    on.keydown={
+      focus.jump(event)
+      redraw.jump(event)
+    }
+  >
     <Cover/>
     <div id="trials" class="scrolly">
       <Stage/>

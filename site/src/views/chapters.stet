@@ -25,7 +25,7 @@ pub view Chapters() {
 
 view Section(chapter: Chapter, children: view()) {
   <section id={chapter.name} class="chapter">
-    <h2>{chapter.title}</h2>
+    <h2 tabindex="-1">{chapter.title}</h2>
     children()
     <Scoreboard chapter={chapter}/>
   </section>

@@ -25,6 +25,9 @@ pub view FirstTrial() {
       <Arranging/>
     }
   </div>
+  <div class="keys muted">
+    <kbd>"U"</kbd> " goes to the unit switch from anywhere, and back again."
+  </div>
 }
 
 view Arranging() {

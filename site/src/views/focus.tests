@@ -1,4 +1,4 @@
-import test_tabs { BrowserTab, css }
+import test_tabs { BrowserTab, css, open_tab }
 import ../rules/story { Chapter }
 import ../steps {
   can_see_focus, caption, go_to, open_story, press_all, scroll, staged, step_on, verdict,
@@ -106,4 +106,17 @@ test "the trip keeps the stage from a control that's out of sight, or isn't in i
   tab.press_in(css("summary"), "enter")
   press_all(tab, "")
   expect_round_trip(tab, 800)
+}
+
+test "the page names the key, in her first trial and beside the switch" {
+  set_time_limit(120s)
+  tab = open_tab("/")
+  expect tab.texts(css(".keys"))
+    == ["U", "U goes to the unit switch from anywhere, and back again."]
+
+  // With no control to go back to, she goes to the start of the chapter.
+  press_all(tab, "u enter")
+  expect tab.attribute(tonnes, "aria-pressed") == "true" and can_see_focus(tab, 800)
+  press_all(tab, "u tab")
+  expect tab.is_focused("Harvest the field")
 }

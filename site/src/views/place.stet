@@ -88,6 +88,11 @@ fn Sight.same_place(self, before: Sight, part: Part) -> F64 {
 }
 
 pub view PlaceKeeper() {
+  // Tab scrolls the page to the focus before the key comes up.
+  var is_tabbing = false
+
+  task hear_tab { window.on_keydown(event => @is_tabbing = event.key == "Tab") }
+
   // Using another chapter's control brings that chapter on stage. It stays there until she scrolls
   // away from it, or the reading line crosses into a new chapter.
   task follow_reader {
@@ -100,16 +105,22 @@ pub view PlaceKeeper() {
     var was_resized = false
 
     loop {
-      await Window.wait_for(["scroll", "resize"])
+      await Window.wait_for(["scroll", "resize", "keyup"])
       (now, chapter) = (look(), reader.chapter)
       part = seen.part_read(chapter)
       is_as_wide =
         now.window.width == seen.window.width and now.box_of(part).width == seen.box_of(part).width
 
       if is_as_wide and now.window.height == seen.window.height {
-        strayed = max(0.0, strayed + now.distance_to(chapter) - seen.distance_to(chapter))
-        has_crossed = not was_resized and now.chapter_in_view() != seen.chapter_in_view()
-        if has_crossed or strayed > nudge { reader.turn_to(now.chapter_in_view()) }
+        if @is_tabbing and page.exists("#{chapter.name} :focus") {
+          // Showing a control at the chapter's edge can take the line out of it, but she hasn't
+          // left.
+          strayed = 0.0
+        } else if now.window.y != seen.window.y {
+          strayed = max(0.0, strayed + now.distance_to(chapter) - seen.distance_to(chapter))
+          has_crossed = not was_resized and now.chapter_in_view() != seen.chapter_in_view()
+          if has_crossed or strayed > nudge { reader.turn_to(now.chapter_in_view()) }
+        }
       } else if is_as_wide and (now.window.height - settled_height).abs() <= bars {
         // The words stay where they are, but for what she has just scrolled. At the end of the page
         // it may have scrolled by shrinking instead.
@@ -125,7 +136,7 @@ pub view PlaceKeeper() {
         (strayed, settled_height, was_resized) = (0.0, now.window.height, true)
       }
 
-      seen = look()
+      (seen, @is_tabbing) = (look(), false)
     }
   }
 

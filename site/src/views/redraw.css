@@ -1,11 +1,5 @@
 .tools { --gap: .35rem }
 .progress { margin-block: -.4rem }
-.keys { margin-block: -.4rem; font-size: .8rem; line-height: 1.7 }
-
-/* A phone only spends room on the keys once a keyboard is in use. */
-@media (any-hover: none) {
-  :global(body:not(:has(:focus-visible))) .keys { display: none }
-}
 
 .on-call:focus-within {
   position: fixed;

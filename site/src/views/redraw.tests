@@ -1,6 +1,9 @@
 import test_tabs { BrowserTab, css, open_blank_tab }
 import ../rules/story { Chapter }
-import ../steps { can_see_focus, caption, counts, go_to, harvest_and_name, open_story, press_all, shows_block, sown, step_on }
+import ../steps {
+  can_see_focus, caption, counts, go_to, harvest_and_name, open_story, press_all, shows_block, sown,
+  step_on,
+}
 
 with test_tabs
 
@@ -18,7 +21,7 @@ test "by the keyboard alone, she fences a block, undoes it and goes back to the 
   always(
     () => is_staged(tab, "Redraw the blocks"),
     () => {
-      press_all(tab, "tab tab tab tab tab tab tab space right space right space right space")
+      press_all(tab, "p space right space right space right space")
       expect shows_block(tab, [0, 1, 2, 3])
       press_all(tab, "t")
       expect tab.is_focused(undo_button)
@@ -71,7 +74,7 @@ test "the keys work only where she can draw, and P brings her blocks back on the
   tab = open_story()
   tab.press_in("Go to Compare neighbors", "enter")
   press_all(tab, "t p")
-  expect is_staged(tab, "Compare neighbors") and tab.count(css("nav :focus")) == 1
+  expect is_staged(tab, "Compare neighbors") and tab.is_focused(css("#block h2"))
   go_to(tab, :redraw)
   tab.click(css("#redraw .layout-surveyed .title"))
   press_all(tab, "t enter ctrl+p")

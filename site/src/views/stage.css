@@ -12,7 +12,7 @@
   margin-inline: auto;
 }
 
-.top { display: grid; grid-template-columns: minmax(0, 1fr) auto; align-items: center; gap: .6rem }
+.top { display: grid; grid: auto / minmax(0, 1fr); grid-auto-flow: column; align-items: center; gap: .6rem }
 header { display: flex; align-items: center; gap: .25rem; min-height: 2rem }
 .caption { flex: 1; margin: 0; overflow: hidden; text-overflow: ellipsis; white-space: nowrap }
 .caption { color: var(--muted-foreground) }

@@ -1,10 +1,12 @@
 // Where the reader is in the story.
 import ../reader
 import ../rules/story { Chapter }
+import ./focus
 
 pub view Trail() {
   fn go_to(chapter: Chapter) {
     reader.turn_to(chapter)
+    focus.enter(chapter)
     Window.scroll_to(chapter.name)
   }
 
