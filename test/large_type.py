@@ -27,3 +27,28 @@ with open_story(1366, 657, type_size=24) as tab:
     open_drawer(tab)
     assert tab.texts(".summary tbody tr:last-child") == ["Noise 3.8 6.4 6.6 7.7 3.0"]
     expect_in_window(tab, ".summary tr, .star-key")
+
+
+def expect_whole_stage(tab):
+    expect_in_window(tab, STAGE)
+    for tag, plot in zip(tab.boxes(".tag"), tab.boxes(".plot")):
+        assert tag["height"] >= 14 and tag["width"] <= plot["width"] + 4, f"{tag} isn't legible in {plot}"
+    open_drawer(tab)
+    expect_in_window(tab, ".drawer, .drawer :is(.lane, tr, .star-key)")
+
+
+# The lowest window is 640x300 with type of 16 pixels, and grows with the type.
+for size in [20, 24]:
+    least_width, least_height = 640 * size // 16, 300 * size // 16
+    with open_story(least_width, least_height, type_size=size) as tab:
+        for title in tab.each("nav button", "it.dataset.tip"):
+            tab.go_to(title)
+            expect_whole_stage(tab)
+
+        # This verdict names three wheats that are still in the running.
+        tab.go_to("One field is not enough")
+        tab.click('[aria-label="3 fields"]')
+        for height in range(least_height, 1100, 20):
+            for width in [max(least_width, height + 1), 1366]:
+                tab.resize(width, height)
+                expect_whole_stage(tab)

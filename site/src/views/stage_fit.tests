@@ -1,5 +1,7 @@
-import test_tabs { BrowserTab, css }
-import ../steps { open_story, verdict }
+import random
+import test_tabs { BrowserTab, css, wait }
+import ../rules/story { Chapter }
+import ../steps { open_reports, open_story, verdict }
 
 with test_tabs
 
@@ -20,4 +22,52 @@ test "on a phone on its side, the whole stage is in the window" {
     == "No clear winner Bluejay leads by 0.2 bushels, within the noise of 3.8. "
       + "All four are still in the running."
   expect_in_window(tab, ".stage :is(nav, .units, header button, .plot, .verdict)", width, height)
+}
+
+fn expect_whole_stage(tab: BrowserTab, width: Int, height: Int) {
+  parts = ".stage :is(nav, .units, header, header button, .field, .soil-key, .findings, .reasons *)"
+  expect_in_window(tab, parts, width, height)
+  field = tab.bounding_box(css(".field"))
+  expect field.width.is_near(field.height * 2.0, 1.0)
+  expect not field.overlaps(tab.bounding_box(css(".findings")))
+
+  // A tag of 10-pixel type is this tall.
+  tags = tab.bounding_boxes(css(".tag"))
+  expect tags.all(tag => tag.height >= 14.0 and tags.count(other => other.overlaps(tag)) == 1)
+
+  is_shut = not tab.is_visible(css(".drawer"))
+  if is_shut { tab.click(css(".findings > button")) }
+  expect_in_window(tab, ".drawer, .drawer :is(.lane, tr, .star-key)", width, height)
+  expect not tab.bounding_box(css(".drawer")).overlaps(tab.bounding_box(css(".units")))
+  if is_shut { tab.click(css(".findings > button")) }
+}
+
+test "in the lowest windows, every chapter has its whole stage in sight" {
+  set_time_limit(180s)
+  (width, height) = each((640, 300), (915, 300))
+  tab = open_story()
+  tab.resize(width, height)
+  for chapter in Chapter.all {
+    tab.press_in("Go to {chapter.title}", "enter")
+    expect_whole_stage(tab, width, height)
+  }
+}
+
+test "a window of any height has room for the longest verdict, and for the table" {
+  set_time_limit(300s)
+  tab = open_reports()
+  tab.click("2 fields")
+  tab.click(css("#pool .layout-surveyed .title"))
+  for _ in 491..501 { tab.click("Previous report") }
+
+  tab.click("Tonnes per hectare")
+  expect verdict(tab).contains("within the noise of 0.1576. Still in the running")
+  var rng = random.new(1)
+  for height in 300..900 by 15 {
+    least = max(640, height + 1)
+    width = least + rng.below(if height % 2 == 0 { 200 } else { 1920 - least })
+    tab.resize(width, height)
+    wait(100ms)
+    expect_whole_stage(tab, width, height)
+  }
 }
