@@ -8,6 +8,7 @@ It's written in Stet and needs no server. Stet's pages are experimental, and thi
 
     stet run --watch    # serves the page
     stet test           # runs the tests, most of the page's in Chromium
+    stet test --scripts # also runs those in test/, which need Python 3
     stet prove          # proves the claims
     stet release        # writes the site to site/dist
 
@@ -79,6 +80,11 @@ The proofs cover what's worked out, and stop short of the screen. That the page 
 - U takes the focus to the unit that isn't chosen, so that Enter switches, and U takes it back to the control that she left. Her first trial names the key, and it's shown beside the switch.
 - Choosing a chapter on the trail puts the focus at its start, so Tab leads to its controls, and it stays on stage while she tabs among them. Tab from the stage's last control leads there too.
 - Only tested: all of this, with windows of random shapes at random places in the story, and from every control of every chapter. The tests stand in for a phone's bars by changing the window's height, and no real phone has been tried.
+
+**In a low window, the trail, the switch, the caption's row, the whole field and the whole verdict are in view together.**
+- The lowest window that this holds for is 300 pixels high, and at least 640 wide. Both grow with the browser's type, to 960x450 when that's 24 pixels.
+- The chart or table goes behind its button first, and then the field shrinks. The plots' tags are never under 10 pixels.
+- Only tested: each chapter in the lowest window, and a long verdict at heights from there up, with type of 16, 20 and 24 pixels.
 
 The proofs don't rule out a crash. Some indexes and sums are only checked as the page runs, such as that a field has soil for every cell, and that the table of t is long enough. The claims also take the grid's rows and columns, and the four true yields, as the code defines them.
 

@@ -35,7 +35,11 @@
 .star { display: inline-block; width: .5em; margin-right: -.5em; text-align: center }
 
 /* A verdict that only sometimes wrapped would make the field jump. */
-@media (max-width: 1180px), (max-height: 690px) {
+@media (max-width: 73.75em), (max-height: 43.125em) {
   .verdict { flex-direction: column; align-items: start }
   .reasons { align-content: start; font-size: min(1em, 3.3cqw) }
+}
+
+@media (max-height: 23em) {
+  .verdict b { font-size: 1.2em }
 }

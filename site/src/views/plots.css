@@ -13,7 +13,7 @@
   justify-content: center;
   border: 1px solid #fffdf799;
   border-radius: .8cqw;
-  font-size: max(10px, 1.35cqw + var(--height) * .4cqw);
+  font-size: max(10px, min(.625rem, 2.7cqw), 1.35cqw + var(--height) * .4cqw);
   transition: .7s cubic-bezier(.5, 0, .2, 1);
   transition-property: left, top, width, height;
   animation: fade-in .7s;

@@ -6,21 +6,26 @@
   flex-direction: column;
   justify-content: center;
   gap: .6rem;
-  /* The field gives up width on a low window, so that what's under it stays in view. */
-  width: min(100%, max(26rem, (100vh - 24rem) * 2));
-  height: 100vh;
+  container-type: inline-size;
+  /* The stage narrows on a low window, until its words need the width. */
+  width: min(100%, max(26rem, (100svh - 24rem) * 2));
+  height: 100svh;
   margin-inline: auto;
+  padding-block: 2px;
 }
 
 .top { display: grid; grid: auto / minmax(0, 1fr); grid-auto-flow: column; align-items: center; gap: .6rem }
-header { display: flex; align-items: center; gap: .25rem; min-height: 2rem }
+header { display: flex; flex: none; align-items: center; gap: .25rem; min-height: 2rem }
 .caption { flex: 1; margin: 0; overflow: hidden; text-overflow: ellipsis; white-space: nowrap }
 .caption { color: var(--muted-foreground) }
 .caption b { color: var(--foreground) }
 
+/* The field is as wide as the stage, unless it has to shrink to keep the rest in view. */
 .field {
   position: relative;
-  flex: none;
+  align-self: center;
+  height: 50cqw;
+  min-height: 0;
   aspect-ratio: 2;
   container-type: inline-size;
   border-radius: 10px;
@@ -41,7 +46,8 @@ header { display: flex; align-items: center; gap: .25rem; min-height: 2rem }
 
 .findings > button { display: none }
 
-@media (max-width: 860px) and (orientation: portrait), (max-height: 590px) {
+/* Large type makes a window low too. */
+@media (max-width: 860px) and (orientation: portrait), (max-height: 590px), (max-height: 33em) {
   .stage { gap: .2rem; font-size: .8rem }
   .findings { grid-template-columns: 1fr auto; align-items: center; padding: .3rem .6rem }
   .findings > button { display: inline-flex }
@@ -55,6 +61,12 @@ header { display: flex; align-items: center; gap: .25rem; min-height: 2rem }
     border-radius: inherit;
     background: inherit;
   }
+}
+
+/* Every line that's saved here goes to the field. */
+@media (max-height: 23em) {
+  header, header button { height: 1.625rem; min-height: 0 }
+  .findings { padding-block: .1rem }
 }
 
 @media (max-width: 860px) and (orientation: portrait) {

@@ -1,7 +1,7 @@
 import random
-import test_tabs { BrowserTab, css, wait }
+import test_tabs { BrowserTab, css, open_blank_tab, wait }
 import ../rules/story { Chapter }
-import ../steps { open_reports, open_story, verdict }
+import ../steps { harvest_and_name, open_reports, open_story, verdict }
 
 with test_tabs
 
@@ -45,7 +45,13 @@ fn expect_whole_stage(tab: BrowserTab, width: Int, height: Int) {
 test "in the lowest windows, every chapter has its whole stage in sight" {
   set_time_limit(180s)
   (width, height) = each((640, 300), (915, 300))
-  tab = open_story()
+  tab = open_blank_tab()
+
+  // Buttons are larger on a touch screen.
+  if each(false, true) { tab.add_touch_screen() }
+  tab.visit("/")
+  tab.set_reduced_motion(true)
+  harvest_and_name(tab, "Bluejay")
   tab.resize(width, height)
   for chapter in Chapter.all {
     tab.press_in("Go to {chapter.title}", "enter")
