@@ -1,5 +1,4 @@
 """Drives the built site in Chromium, for the browser's settings that test_tabs can't change."""
-import base64
 import contextlib
 import functools
 import http.server
@@ -71,12 +70,24 @@ class Tab:
     def boxes(self, selector):
         return self.each(selector, "it.getBoundingClientRect().toJSON()")
 
-    def screenshot(self):
-        return base64.b64decode(self.send("Page.captureScreenshot")["data"])
+    def colors_at(self, points):
+        """The red, green and blue that the window shows at each (x, y)."""
+        picture = self.send("Page.captureScreenshot")["data"]
+        return self.run(f"""(async () => {{
+            const bytes = Uint8Array.from(atob("{picture}"), letter => letter.charCodeAt(0))
+            const pen = new OffscreenCanvas(innerWidth, innerHeight).getContext("2d")
+            pen.drawImage(await createImageBitmap(new Blob([bytes])), 0, 0)
+            return {json.dumps(points)}.map(([x, y]) => [...pen.getImageData(x, y, 1, 1).data].slice(0, 3))
+        }})()""")
+
+    def set_media(self, features):
+        features = {"prefers-reduced-motion": "reduce", **features}
+        self.send("Emulation.setEmulatedMedia", features=[{"name": n, "value": v} for n, v in features.items()])
+        self.settle()
 
 
 @contextlib.contextmanager
-def open_story(width, height, type_size=16, media={}):
+def open_story(width, height, type_size=16):
     """Opens the page, and plays the first trial so that the rest of the story is there."""
     program = os.environ.get("CHROME_PATH") or shutil.which("chromium") or shutil.which("google-chrome")
     assert program, "Chromium isn't on PATH"
@@ -94,8 +105,7 @@ def open_story(width, height, type_size=16, media={}):
         )
         try:
             tab = Tab(browser.stdin, browser.stdout)
-            features = {"prefers-reduced-motion": "reduce", **media}
-            tab.send("Emulation.setEmulatedMedia", features=[{"name": n, "value": v} for n, v in features.items()])
+            tab.set_media({})
             tab.send("Page.setFontSizes", fontSizes={"standard": type_size})
             tab.resize(width, height)
             tab.send("Page.navigate", url=f"http://127.0.0.1:{server.server_port}/")
