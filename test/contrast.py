@@ -58,3 +58,61 @@ with open_story(1280, 800) as tab:
         [behind] = tab.colors_at([(title["left"] + title["width"] / 2, title["top"] + 2)])
         for color in tab.each("#noise :is(.rate, .rate b)", "getComputedStyle(it).color"):
             assert contrast(rgb(color), behind) >= 4.5, f"the rate is {color} on {behind}"
+
+# A mark has no words, and is drawn by its background, which a contrast theme takes away unless told not to.
+MARKS = """[...document.querySelectorAll("main *")].filter(it => it.checkVisibility()).flatMap(it =>
+    [[it.matches(":empty"), null], [getComputedStyle(it, "::before").content != "none", "::before"]]
+        .filter(([is_mark]) => is_mark)
+        .map(([, part]) => [it.tagName + "." + it.className + " in ." + it.parentNode.className + (part ?? ""),
+                            getComputedStyle(it, part)])
+        .map(([name, style]) => [name, style.backgroundColor, style.backgroundImage]))"""
+
+# For each piece of text, its color and those of the backgrounds behind it, from the nearest.
+WORDS = """[...document.querySelectorAll("main *")]
+    .filter(it => it.checkVisibility() && [...it.childNodes].some(node => node.nodeType == 3 && node.data.trim()))
+    .map(it => {
+        const behind = []
+        for (let box = it; box; box = box.parentElement) behind.push(getComputedStyle(box).backgroundColor)
+        return [it.textContent, getComputedStyle(it).color, behind]
+    })"""
+
+
+def over(css_color, under):
+    opacity = float((re.findall(r"[\d.]+", css_color) + ["1"])[3])
+    return [top * opacity + bottom * (1 - opacity) for top, bottom in zip(rgb(css_color), under)]
+
+
+def expect_all_to_show(tab, theme):
+    def drawn_marks(paper):
+        return {name for name, color, image in tab.run(MARKS) if image != "none" or over(color, paper) != paper}
+
+    tab.set_media(theme)
+    paper = rgb(tab.run("getComputedStyle(document.body).backgroundColor"))
+    for words, color, backgrounds in tab.run(WORDS):
+        behind = paper
+        for background in reversed(backgrounds):
+            behind = over(background, behind)
+        assert contrast(over(color, behind), behind) >= 4.5, f"{words} is {color} on {behind}"
+
+    forced = drawn_marks(paper)
+    tab.set_media({"prefers-color-scheme": theme["prefers-color-scheme"]})
+    lost = drawn_marks(paper) - forced
+    assert not lost, f"these marks are lost: {sorted(lost)}"
+
+
+with open_story(1280, 800) as tab:
+    # This half-draws a block, on a field with some fallow plots.
+    tab.go_to("Redraw the blocks")
+    for cell in [0, 1, 2, 3, 31]:
+        tab.click(f"#cell-{cell}")
+
+    for title in tab.each("nav button", "it.dataset.tip"):
+        tab.go_to(title)
+        for theme in THEMES:
+            expect_all_to_show(tab, theme)
+
+    # A reload starts the story over, with the crop standing.
+    tab.send("Page.reload")
+    tab.click(".crop")
+    for theme in THEMES:
+        expect_all_to_show(tab, theme)
