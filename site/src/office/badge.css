@@ -9,4 +9,5 @@
   color: var(--on-wheat);
   font: 700 .8em / 1.7 var(--font-sans);
   text-align: center;
+  forced-color-adjust: none;
 }

@@ -43,3 +43,17 @@
 @media (max-height: 23em) {
   .verdict b { font-size: 1.2em }
 }
+
+/* A contrast theme takes away backgrounds. The marks keep theirs, with rims in the theme's ink. */
+@media (forced-colors: active) {
+  .scale, .track { forced-color-adjust: none }
+  .grain, .mean { outline: 1px solid CanvasText; opacity: 1 }
+  .mean { box-shadow: 0 0 0 2px Canvas }
+  .tick { --rule: color-mix(in srgb, CanvasText 40%, Canvas); color: CanvasText }
+
+  .noise {
+    border-inline: 1px dashed CanvasText;
+    background: color-mix(in srgb, CanvasText 25%, transparent);
+    color: CanvasText;
+  }
+}

@@ -15,6 +15,7 @@ h1 { margin: .8rem 0 1rem; font: 700 clamp(2.8rem, 7vw, 6rem) / 1 var(--font-hea
 .lede { max-width: 35rem; margin: 0 auto 1.6rem; font: clamp(1.15rem, 2vw, 1.4rem) / 1.4 var(--font-heading) }
 
 .stand { position: relative; height: min(42vh, 60vw); margin-top: -6vh }
+.stand, .earth { forced-color-adjust: none }
 
 .stand i {
   position: absolute;

@@ -29,3 +29,8 @@ button[aria-pressed="true"] { background: #ffe27a99; box-shadow: inset 0 0 0 3px
 @media (hover: hover) {
   button:hover { box-shadow: inset 0 0 0 3px var(--label) }
 }
+
+/* The look rims each button in a contrast theme, and here the rims would pass for fences. */
+@media (forced-colors: active) {
+  button:not(:focus-visible) { border: 0; outline: none }
+}

@@ -43,3 +43,9 @@
   border-radius: 50%;
   background: var(--dot);
 }
+
+/* The dots keep their colors in a contrast theme, so their swatches do too. */
+@media (forced-colors: active) {
+  .counts button::before { forced-color-adjust: none; margin-left: .3em; outline: 1px solid CanvasText }
+  .rate, .rate b { color: inherit }
+}

@@ -20,3 +20,8 @@
 /* On a narrow screen the ramp gives way, since a note that wrapped in one unit would move things. */
 .soil-key span { white-space: nowrap }
 .soil-key span:first-child { min-width: 0 }
+
+/* The map keeps its shades in a contrast theme, so its key does too. */
+@media (forced-colors: active) {
+  .soil-key i { forced-color-adjust: none; outline: 1px solid CanvasText }
+}

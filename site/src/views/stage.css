@@ -31,7 +31,11 @@ header { display: flex; flex: none; align-items: center; gap: .25rem; min-height
   border-radius: 10px;
   background: #5b4328;
   box-shadow: 0 12px 28px -14px #2b1c0caa;
+  /* It's a picture, so a contrast theme only changes its labels. */
+  forced-color-adjust: none;
 }
+
+.field :global(:is(.tag, .stake)) { forced-color-adjust: auto }
 
 .findings {
   position: relative;

@@ -12,3 +12,8 @@ button::before {
 
 .passed::before { background: #c98f24 }
 button:hover::before { background: var(--foreground) }
+
+@media (forced-colors: active) {
+  button::before { background: GrayText }
+  .passed::before { background: Highlight }
+}
