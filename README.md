@@ -16,7 +16,7 @@ It's written in Stet and needs no server. Stet's pages are experimental, and thi
 
 The *noise* is the biggest lead that's put down to chance. The first three chapters ignore it and go by *face value*, naming whichever wheat is on top.
 
-The proofs cover what's worked out, and stop short of the screen. That the page passes on her choices, and then shows the right answer in the right words, is only tested, by reading back the plots, fences, chart, table, verdicts and scores. That goes for every rule below. REVIEWS.md lists the known bugs.
+The proofs cover what's worked out, and stop short of the screen. That the page passes on her choices, and then shows the right answer in the right words, is only tested, by reading back the plots, fences, chart, table, verdicts and scores. That goes for every rule below.
 
 **Every complete block contains each variety exactly once, and shuffling stays within blocks.**
 - Proved: a block is four different plots in one piece, and no plot is in two blocks, however they're drawn. Each trial of a blocked layout deals out each block's own plots, and each wheat has exactly one plot in each block.
@@ -99,6 +99,7 @@ The proofs don't rule out a crash. Some indexes and sums are only checked as the
 - The first field was chosen to make each chapter's point for the wheats as they start, and the story admits that it's an awkward one. The other 499 weren't chosen. The orchard's two chapters open on the first field that fools her pattern.
 - Until the chapter on noise, a trial is scored only by which wheat is on top. A tie counts as the best wheat not being on top.
 - The fields and the best wheat are the same on every visit, and a reload starts the story over.
+- Either button that shuffles again deals every shuffled layout afresh, so it also changes the later chapters' scores, hers and the surveyor's among them. The fields stay as they are.
 - Where she can draw, T takes the focus to Undo among the drawing tools, and P takes it back to the plot that she left. Her blocks, her draft and the chapter stay as they were. In the last two chapters the tools float over the page while they have the focus. Among the reports the keys work whichever layout is shown, and P brings her blocks back. A touch screen names the keys only once one is used.
 - The chart's key gives the noise, so that she can check the stars after a tie too.
 - Below four blocks no lead is stated, so the averages keep their usual decimal places.
@@ -108,6 +109,11 @@ The proofs don't rule out a crash. Some indexes and sums are only checked as the
 - The switch is above the map, beside the chapters' trail, where the open chart doesn't cover it. Each tab has its own unit.
 - A report's first field is on the map until she picks another's heading. Another report, another number of fields or another chapter goes back to the first, and another layout doesn't. The caption ends with that field. On a small screen the open table covers the map, as the chart does.
 - Her blocks, and nothing else, are saved in the browser and shared by its tabs. Undo goes back no further than a reload, or another tab's change. There's no Redo.
+
+## Limits
+
+- A phone can cut a caption short, so a report's may lose the number of the field that's on the map.
+- On the narrowest phones, under about 360 pixels, the page scrolls sideways.
 
 ## The code
 

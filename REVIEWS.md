@@ -1,5 +1,7 @@
 # Reviews
 
+Bugs 1, 2, 3, 6, 7 and 8 below have since been fixed. Bugs 4 and 5 are still open, and README.md gives them as limits. The owner has answered all six questions: those things stay as they are.
+
 ## 2027-01-08, at 28cb65b
 
 I tried the built page in headless Chromium. Phones were emulated, and no screen reader was used.
