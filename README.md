@@ -119,6 +119,6 @@ The proofs don't rule out a crash. Some indexes and sums are only checked as the
 
 site/src/office has all that's concluded from a harvest, from the verdict's claims to its chart. Yields are kept and judged in tenths of a bushel per acre, and figures.stet converts them only to write them. The office can't open the page, so its views are tested in views/stage.tests, views/summary.tests and views/unit_switch.tests. The frame of a report's table is in views/summary.stet, since extra/data_table uses the browser, which the office may not. site/src/rules has the other rules and claims, and no vars or views. The layouts' lemmas are in its folder proofs. reader.stet and drawing.stet have the state, and site/src/views draws it. views/place.stet turns the chapters as she scrolls, and keeps her place as the window changes. views/focus.stet moves the focus between the stage and the story.
 
-The scripts in test/ drive Chromium themselves, since Stet's page tests can't enlarge the browser's type or force its colors.
+The scripts in test/ drive Chromium themselves, for what Stet's page tests can't show, such as large type and forced colors.
 
 Of Stet's parts, it uses the look, extra/sortable, extra/data_table, extra/undo, icons, shortcuts and tooltips. It leaves two that might have fit. widgets/tabs shows one panel at a time, and rival layouts' scores have to be seen together. extra/sortable/dragging waits for a finger to rest and then carries one thing, while drawing a block has to start at once and gather several. The keys are named in plain `<kbd>` tags, since the shortcuts' KeyCaps asks the browser which platform it's on, and these keys are the same on all.

@@ -3,8 +3,6 @@
   grid-template-rows: 1fr auto auto;
   min-height: 100svh;
   overflow: hidden;
-  content-visibility: auto;
-  contain-intrinsic-height: auto 100svh;
   background: linear-gradient(light-dark(#cfe2e2, #141c26), light-dark(#fbf0cf, #42321d) 75%);
 }
 
@@ -15,6 +13,8 @@ h1 { margin: .8rem 0 1rem; font: 700 clamp(2.8rem, 7vw, 6rem) / 1 var(--font-hea
 .lede { max-width: 35rem; margin: 0 auto 1.6rem; font: clamp(1.15rem, 2vw, 1.4rem) / 1.4 var(--font-heading) }
 
 .stand { position: relative; height: min(42vh, 60vw); margin-top: -6vh }
+/* The stalks aren't drawn while they're out of sight. Their box has a set height, so nothing moves. */
+.stand { content-visibility: auto; overflow-clip-margin: 1rem }
 .stand, .earth { forced-color-adjust: none }
 
 .stand i {
