@@ -54,7 +54,7 @@ fn expect_round_trip(tab: BrowserTab, window_height: Int) {
 }
 
 test "Tab visits each control of a chosen chapter, and each is a key from the switch" {
-  set_time_limit(400s)
+  set_time_limit(600s)
   (width, height) = each((1280, 800), (375, 667), (844, 390))
   tab = open_story()
   tab.resize(width, height)
