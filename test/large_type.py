@@ -28,6 +28,13 @@ with open_story(1366, 657, type_size=24) as tab:
     assert tab.texts(".summary tbody tr:last-child") == ["Noise 3.8 6.4 6.6 7.7 3.0"]
     expect_in_window(tab, ".summary tr, .star-key")
 
+# With this type, the chart goes behind its button at 792 pixels in place of 590.
+with open_story(1366, 793, type_size=24) as tab:
+    tab.go_to("Now you be the ground")
+    assert tab.boxes(".chart") and not tab.boxes(".findings > button")
+    tab.resize(1366, 792)
+    assert tab.boxes(".findings > button") and not tab.boxes(".chart")
+
 
 def expect_whole_stage(tab):
     expect_in_window(tab, STAGE)

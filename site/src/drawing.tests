@@ -95,6 +95,15 @@ test "a finger's tap picks a plot once" {
   expect picked(tab) == 1
 }
 
+test "the right mouse button picks nothing" {
+  set_time_limit(120s)
+  tab = open_pad()
+  tab.right_click(css("#cell-5"))
+  expect picked(tab) == 0
+  tab.click(css("#cell-5"))
+  expect picked(tab) == 1
+}
+
 test "the keys draw a block, and Escape gives up on one" {
   set_time_limit(120s)
   tab = open_pad()
@@ -243,6 +252,19 @@ test "her blocks are still there after a reload" {
   score = counts(tab, "#redraw .layout-drawn")
   reload_pad(tab)
   expect shows_block(tab, [8, 9, 10, 18]) and counts(tab, "#redraw .layout-drawn") == score
+}
+
+test "a cleared field is still empty after a reload, with nothing to undo" {
+  set_time_limit(120s)
+  tab = open_pad()
+  tab.click("Clear")
+  reload_pad(tab)
+  empty = "0 blocks. 32 plots lie fallow until they're fenced."
+  expect progress(tab) == empty
+  tab.press_in(css("#undo"), "enter")
+  expect progress(tab) == empty and tab.count(css(".rail")) == 0
+  drag_over(tab, [0, 1, 9, 8])
+  expect progress(tab) == "1 block. 28 plots lie fallow until they're fenced."
 }
 
 test "however she last changed her blocks, the next visit has them" {

@@ -88,6 +88,28 @@ test "switching between competing layouts keeps the soil" {
   expect tab.attribute(contour, "d") == last and last != first
 }
 
+test "coming back to a chapter keeps its setting, and starts again from its first trial" {
+  set_time_limit(120s)
+  tab = open_story()
+  go_to(tab, :repeat)
+  tab.click("2 plots each")
+  for _ in 1..5 { tab.click("Next field") }
+
+  expect caption(tab) == "Field 5 of 500 · 8 plots in a pattern"
+  go_to(tab, :pool)
+  tab.click("2 fields")
+  tab.click(css("#pool .layout-surveyed .title"))
+  for _ in 1..3 { tab.click("Next report") }
+
+  expect caption(tab) == "Report 3 of 500 · Our surveyor's blocks · Field 3"
+  go_to(tab, :repeat)
+  expect caption(tab) == "Field 1 of 500 · 8 plots in a pattern"
+  expect counts(tab, "#repeat .layout-recut") == [420, 80]
+  go_to(tab, :pool)
+  expect caption(tab) == "Report 1 of 500 · Your blocks · Field 1"
+  expect tab.texts(css(".summary thead th")) == ["Wheat", "Field 1", "Field 2", "All"]
+}
+
 test "on the orchard, shuffling all but does away with wrong winners" {
   set_time_limit(120s)
   tab = open_story()
@@ -153,6 +175,16 @@ test "shuffling within blocks moves no plot out of its square" {
   expect after.map(cell => (cell % 8 / 2, cell / 16))
     == before.map(cell => (cell % 8 / 2, cell / 16))
   expect tab.count(css(".rail")) == 8 and shows_block(tab, [18, 19, 26, 27])
+}
+
+test "either shuffle deals the later chapters' blocks afresh, and leaves a pattern's score alone" {
+  set_time_limit(120s)
+  tab = open_story()
+  tab.click(each("Shuffle again", "Shuffle within blocks"))
+  expect counts(tab, "#redraw") == [67, 383, 50, 0, 277, 222, 1, 0]
+  expect tab.texts(css(".progress")) == ["8 blocks. You're 210 right winners behind the surveyor."]
+  expect tab.has_text(css("#pool"), "our surveyor gets 277 right winners")
+  expect counts(tab, "#noise") == [100, 400, 0, 0]
 }
 
 test "squares help a lot on the patchy farm, and little on the wet one" {

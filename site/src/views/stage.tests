@@ -1,4 +1,4 @@
-import test_tabs { BrowserTab, css, role }
+import test_tabs { BrowserTab, css, role, wait }
 import office/figures { written }
 import office/report
 import office/verdict { Harvest }
@@ -140,6 +140,18 @@ test "at face value there are no stars, even with eight plots of each wheat" {
   expect not tab.has_text(css(".findings"), "*")
 }
 
+test "at face value, a tie is called a tie in either unit, and has no stars" {
+  set_time_limit(120s)
+  tab = open_story()
+  go_to(tab, :again)
+  for _ in 1..79 { tab.click("Next field") }
+
+  tie = "A tie The top wheats yielded the same."
+  expect_findings(tab, ["52.6", "63.8", "59.6", "63.8"], tie)
+  tab.click("Tonnes per hectare")
+  expect_findings(tab, ["3.54", "4.29", "4.01", "4.29"], tie)
+}
+
 fn expect_findings(tab: BrowserTab, averages: List<Text>, verdict: Str) {
   expect tab.texts(css(".average")) == averages
   expect tab.texts(css(".verdict")) == [verdict]
@@ -235,6 +247,23 @@ test "a wheat whose gap is near the noise, or equals it, gets two places too" {
     tab,
     ["55.38*", "51.08*", "57.08*", "55.60*"],
     "No clear winner Cricket leads by 1.48 bushels, within the noise of 6.00. All four are still in the running.",
+  )
+}
+
+test "a call that takes two places in bushels can take four in tonnes" {
+  set_time_limit(120s)
+  tab = open_story()
+  go_to(tab, :noise)
+  for _ in 448..501 { tab.click("Previous field") }
+
+  running = "Still in the running: Bluejay, Cricket and Damson."
+  expect tab.texts(css(".verdict"))
+    == ["No clear winner Cricket leads by 2.14 bushels, within the noise of 3.41. {running}"]
+  tab.click("Tonnes per hectare")
+  expect_findings(
+    tab,
+    ["3.6239", "3.6870*", "3.9156*", "3.7719*"],
+    "No clear winner Cricket leads by 0.1437 tonnes, within the noise of 0.2295. {running}",
   )
 }
 
@@ -361,4 +390,21 @@ test "in each chapter, and at each setting of each dial, the findings follow fro
       expect_findings_of_the_plots(tab, :workshop)
     }
   }
+}
+
+test "on a phone, the chart or the table stays open from chapter to chapter, and through a turn" {
+  set_time_limit(120s)
+  tab = open_story()
+  tab.resize(390, 800)
+  go_to(tab, :noise)
+  tab.click("Chart of yields")
+  go_to(tab, :pool)
+  expect tab.is_visible(css(".summary"))
+  expect tab.attribute("Table of yields", "aria-expanded") == "true"
+  tab.resize(844, 390)
+  wait(100ms)
+  expect tab.is_visible(css(".summary"))
+  go_to(tab, :workshop)
+  expect tab.is_visible(css(".chart"))
+  expect tab.attribute("Chart of yields", "aria-expanded") == "true"
 }

@@ -1,7 +1,7 @@
 import random
 import test_tabs { BrowserTab, css, open_blank_tab, wait }
 import ../rules/story { Chapter }
-import ../steps { harvest_and_name, open_reports, open_story, verdict }
+import ../steps { go_to, harvest_and_name, open_reports, open_story, scroll, verdict }
 
 with test_tabs
 
@@ -76,4 +76,26 @@ test "a window of any height has room for the longest verdict, and for the table
     wait(100ms)
     expect_whole_stage(tab, width, height)
   }
+}
+
+test "from 590 pixels high down, the chart is behind its button and the dials scroll away" {
+  set_time_limit(120s)
+  (height, is_low) = each((591, false), (590, true))
+  tab = open_story()
+  tab.resize(1280, height)
+  go_to(tab, :workshop)
+  expect tab.is_visible(css(".chart")) != is_low and tab.is_visible("Chart of yields") == is_low
+  scroll(tab, tab.bounding_box(css(".dials")).y + 100.0)
+  expect tab.bounding_box(css(".dials")).y.is_near(if is_low { -100.0 } else { 0.0 }, 1.0)
+}
+
+test "from 860 pixels wide down, an upright window has the stage above the words" {
+  set_time_limit(120s)
+  (width, is_above) = each((861, false), (860, true))
+  tab = open_story()
+  tab.resize(width, 1000)
+  go_to(tab, :workshop)
+  (stage, words) = (tab.bounding_box(css(".stage")), tab.bounding_box(css("#workshop h2")))
+  expect (stage.y + stage.height <= words.y) == is_above
+  expect (words.x + words.width <= stage.x) != is_above
 }
