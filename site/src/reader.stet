@@ -8,15 +8,15 @@ import ./rules/crop { Edge }
 import ./rules/opening { Opening }
 import ./rules/planting { Cut, Pattern }
 import ./rules/soil { Ground }
-import ./rules/story { Chapter, Land, Layout }
+import ./rules/story { Chapter, Land, Layout, usual_edge }
 import ./rules/study { Design, Span, Study, field_count }
 
 pub var own = Opening()
 pub var cut = Cut.sixteenths
 pub var own_ground = Ground { patches: 6, orchard: 9, streak: 0 }
-pub var own_edge: Edge = story.usual_edge
+pub var own_edge: Edge = usual_edge
 pub var span: Span = 4
-var draw = story.first_draw
+var shuffle_seed = story.shuffle_seed
 
 // Only the views read this, so no trial or score depends on it.
 pub var unit = Unit.bushels
@@ -34,10 +34,10 @@ live orchard_fields = study.survey(story.orchard, story.seed)
 live wet_fields = study.survey(story.wet, story.seed)
 live made_up_fields = study.survey(@own_ground, story.seed)
 
-live patchy = Study { fields: @patchy_fields, edge: story.usual_edge, draw: @draw }
-live orchard = Study { fields: @orchard_fields, edge: story.usual_edge, draw: @draw }
-live wet = Study { fields: @wet_fields, edge: story.usual_edge, draw: @draw }
-live made_up = Study { fields: @made_up_fields, edge: @own_edge, draw: @draw }
+live patchy = Study { fields: @patchy_fields, edge: usual_edge, shuffle_seed: @shuffle_seed }
+live orchard = Study { fields: @orchard_fields, edge: usual_edge, shuffle_seed: @shuffle_seed }
+live wet = Study { fields: @wet_fields, edge: usual_edge, shuffle_seed: @shuffle_seed }
+live made_up = Study { fields: @made_up_fields, edge: @own_edge, shuffle_seed: @shuffle_seed }
 
 pub live own_trial = @patchy.trial(design_of(:quarters), 0)
 pub live field_numbers = study_of(@chapter.land).fields_of(@field_number, span_in(@chapter))
@@ -122,7 +122,7 @@ pub fn recut(to: Cut) {
 
 // Deals every shuffled layout afresh. The fields stay as they are.
 pub fn reshuffle(to: Chapter, wanted: Layout) {
-  @draw += 1
+  @shuffle_seed += 1
   show_layout(to, wanted)
 }
 

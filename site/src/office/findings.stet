@@ -2,10 +2,10 @@
 pub module
 
 import ./figures { usual_places, written }
-import ./report { Report }
 import ./unit { Unit, rate_parts }
 import ./verdict { Harvest }
 import ./wheat { Wheat }
+import ./wording { Wording }
 import ./badge { WheatName }
 
 // The ends of the chart, in bushels per acre. They're the same in either unit, so no dot moves.
@@ -47,12 +47,12 @@ fn Axis.ticks(self, unit: Unit) -> List<Tick> {
   })
 }
 
-fn report_on(harvest: Harvest, has_verdict: Bool, unit: Unit) -> Report {
-  if has_verdict { report.of(harvest, unit) } else { report.at_face_value(harvest, unit) }
+fn wording_for(harvest: Harvest, has_verdict: Bool, unit: Unit) -> Wording {
+  if has_verdict { wording.of(harvest, unit) } else { wording.at_face_value(harvest, unit) }
 }
 
 pub view Verdict(harvest: Harvest, has_verdict: Bool, unit: Unit) {
-  live said = report_on(harvest, has_verdict, unit)
+  live said = wording_for(harvest, has_verdict, unit)
 
   <p class="verdict" role="status">
     <b>{@said.headline}</b>
@@ -66,7 +66,7 @@ pub view Verdict(harvest: Harvest, has_verdict: Bool, unit: Unit) {
 
 pub view YieldChart(harvest: Harvest, has_verdict: Bool, unit: Unit) {
   live axis = Axis(harvest)
-  live said = report_on(harvest, has_verdict, unit)
+  live said = wording_for(harvest, has_verdict, unit)
 
   <div class="chart">
     <div class="scale" aria-hidden="true">
@@ -89,7 +89,7 @@ pub view YieldChart(harvest: Harvest, has_verdict: Bool, unit: Unit) {
   </p>
 }
 
-view Lane(harvest: Harvest, wheat: Wheat, axis: Axis, said: Report) {
+view Lane(harvest: Harvest, wheat: Wheat, axis: Axis, said: Wording) {
   <div class="lane wheat-{wheat.name}">
     <WheatName wheat={wheat}/>
     if harvest.repeats() > 0 {
@@ -107,9 +107,9 @@ view Lane(harvest: Harvest, wheat: Wheat, axis: Axis, said: Report) {
 
 const star_key = "* Still in the running: no wheat leads it by more than the noise"
 
-view Average(harvest: Harvest, wheat: Wheat, said: Report) {
+view Average(harvest: Harvest, wheat: Wheat, said: Wording) {
   <b class="average">
-    {written(report.average_of(harvest, wheat, said.unit, said.places), said.places)}
+    {written(wording.average_of(harvest, wheat, said.unit, said.places), said.places)}
     if said.stars.has(wheat) {
       <span class="star" role="img" aria-label="still in the running">"*"</span>
     }
@@ -119,14 +119,14 @@ view Average(harvest: Harvest, wheat: Wheat, said: Report) {
 // These three are for a report's table, where each column's harvest is written up by itself.
 pub view AverageCell(harvest: Harvest, wheat: Wheat, unit: Unit) {
   if harvest.repeats() > 0 {
-    <Average harvest={harvest} wheat={wheat} said={report.of(harvest, unit)}/>
+    <Average harvest={harvest} wheat={wheat} said={wording.of(harvest, unit)}/>
   } else {
     <Dash/>
   }
 }
 
 pub view NoiseCell(harvest: Harvest, unit: Unit) {
-  live said = report.of(harvest, unit)
+  live said = wording.of(harvest, unit)
 
   if @said.margin is some(margin) {
     <span class="margin">{written(margin, @said.places)}</span>

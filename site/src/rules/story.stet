@@ -7,7 +7,7 @@ import ./study { Outcome }
 // These were chosen so that the first field makes each chapter's point. The other 499 fields played
 // no part in the choice.
 pub const seed = 14595
-pub const first_draw = 7
+pub const shuffle_seed = 7
 
 pub const usual_edge = 4
 pub const patchy = Ground { patches: 11 }

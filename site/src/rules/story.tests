@@ -6,7 +6,7 @@ import ./study { Design, Outcome, Study }
 import ./crop
 
 fn on_first_field(ground: Ground, design: Design) -> Outcome {
-  Study { fields: [Field(ground, seed, 0)], edge: usual_edge, draw: first_draw }.outcomes(design)[0]
+  Study { fields: [Field(ground, seed, 0)], edge: usual_edge, shuffle_seed }.outcomes(design)[0]
 }
 
 test "the first field makes each chapter's point" {
@@ -26,12 +26,12 @@ test "however she arranges the wheats, the richest quarter wins and the orchard 
   own = crop.harvest(planting.tidy(pattern, :quarters), Field(patchy, seed, 0), usual_edge)
   expect own.leader() == wheats[1]
 
-  farm = Study { fields: study.survey(orchard, seed), edge: usual_edge, draw: first_draw }
+  farm = Study { fields: study.survey(orchard, seed), edge: usual_edge, shuffle_seed }
   expect farm.outcomes(:tidy(pattern, :cells)).count(outcome => outcome == :wrong) > 250
 }
 
 fn wrong_winners(ground: Ground, blocking: Blocking) -> Int {
-  farm = Study { fields: study.survey(ground, seed), edge: 1, draw: first_draw }
+  farm = Study { fields: study.survey(ground, seed), edge: 1, shuffle_seed }
   farm.outcomes(:blocked(blocking)).count(outcome => outcome == :wrong)
 }
 
@@ -59,7 +59,7 @@ test "on the wet farm, more fields in a report find more right winners" {
     (5, [476, 24, 0, 0], [500, 0, 0, 0]),
   )
 
-  farm = Study { fields: study.survey(wet, seed), edge: usual_edge, draw: first_draw }
+  farm = Study { fields: study.survey(wet, seed), edge: usual_edge, shuffle_seed }
   for (blocking, counts) in [(blocks.squares, squares), (blocks.surveyed, surveyed)] {
     outcomes = farm.outcomes(:blocked(blocking), span: span)
     expect Outcome.all.map(kind => outcomes.count(outcome => outcome == kind)) == counts

@@ -49,8 +49,8 @@ pub fn survey(ground: Ground, seed: Int) -> List<Field> {
   List.filled_by(field_count, number => Field(ground, seed, number))
 }
 
-// The fields are fixed before any design is named. `draw` seeds the shuffles.
-pub data Study { fields: List<Field>, edge: Edge, draw: Int }
+// The fields are fixed before any design is named.
+pub data Study { fields: List<Field>, edge: Edge, shuffle_seed: Int }
 
 pub data Trial { field: Field, planting: Planting, harvest: Harvest }
 
@@ -64,7 +64,7 @@ pub fn Study.trial(self, design: Design, number: Int) -> Trial {
   claim result.harvest.is_blocked == (design is :blocked(_))
 
   // Fields use the streams from zero up, so these can't share one even if the seeds are equal.
-  var rng = random.stream(@draw, -1 - number)
+  var rng = random.stream(@shuffle_seed, -1 - number)
   planted = match design {
     :tidy(pattern, cut) => planting.tidy(pattern, cut)
     :shuffled => planting.shuffled(edit rng)

@@ -1,6 +1,8 @@
 const patchy = Ground { patches: 11 }
 
-fn study_of(ground: Ground) -> Study { Study { fields: survey(ground, 1), edge: 4, draw: 1 } }
+fn study_of(ground: Ground) -> Study {
+  Study { fields: survey(ground, 1), edge: 4, shuffle_seed: 1 }
+}
 
 fn Study.times(self, design: Design, outcome: Outcome) -> Int {
   @outcomes(design).count(other => other == outcome)

@@ -19,14 +19,14 @@ pub fn Tally.new(outcomes: [Outcome]) -> Tally {
 }
 
 // Before the story has come to verdicts, the heaviest harvest is simply taken for the winner.
-pub table at_face_value(outcome: Outcome) -> Outcome {
+pub table by_top_wheat(outcome: Outcome) -> Outcome {
   :right or :leans_right => :right
   :wrong or :leans_wrong => :wrong
 }
 
 pub proof fn face_value_goes_by_the_top(harvest: Harvest) {
   claim if outcome_of(harvest) returns outcome {
-    at_face_value(outcome)
+    by_top_wheat(outcome)
       == (if harvest.is_on_top(crop.best()) { Outcome.right } else { Outcome.wrong })
   }
 }

@@ -3,7 +3,7 @@ import office/figures { percent }
 import ../reader
 import ../rules/story { Chapter, Layout }
 import ../rules/study { Outcome, field_count }
-import ../rules/tally { Tally, at_face_value }
+import ../rules/tally { Tally, by_top_wheat }
 
 const dots_down = 10
 const dots_across = field_count / dots_down
@@ -19,7 +19,7 @@ view Score(chapter: Chapter, layout: Layout) {
   live design = reader.design_of(layout)
   live is_sown = @design.sows_anything()
   live outcomes = reader.study_of(chapter.land).outcomes(@design, span: reader.span_in(chapter))
-  live results = Tally(if chapter.has_verdict { @outcomes } else { @outcomes.map(at_face_value) })
+  live results = Tally(if chapter.has_verdict { @outcomes } else { @outcomes.map(by_top_wheat) })
   live is_shown = reader.chapter == chapter and reader.layout == layout
 
   fn show_next(outcome: Outcome) {
@@ -50,7 +50,7 @@ view Score(chapter: Chapter, layout: Layout) {
       />
       <div class="counts">
         for outcome in Outcome.all key outcome {
-          if chapter.has_verdict or at_face_value(outcome) == outcome {
+          if chapter.has_verdict or by_top_wheat(outcome) == outcome {
             <button
               class="plain {outcome.name}"
               disabled={@results.count(outcome) == 0}

@@ -9,7 +9,7 @@ with test_tabs
 
 // The counts that these designs get, one after another, when they're all given one study.
 fn in_one_study(ground: Ground, designs: List<Design>, edge: Int = 4) -> List<Int> {
-  farm = Study { fields: study.survey(ground, story.seed), edge, draw: story.first_draw }
+  farm = Study { fields: study.survey(ground, story.seed), edge, shuffle_seed: story.shuffle_seed }
   designs.flat_map(design => {
     outcomes = farm.outcomes(design)
     Outcome.all.map(kind => outcomes.count(outcome => outcome == kind))

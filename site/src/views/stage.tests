@@ -1,8 +1,8 @@
 import test_tabs { BrowserTab, css, role, wait }
 import office/figures { written }
-import office/report
 import office/verdict { Harvest }
 import office/wheat { Wheat }
+import office/wording
 import ../rules/story { Chapter }
 import ../steps { counts, fence_in, go_to, open_story, set_dials, step_on, yields }
 
@@ -353,15 +353,15 @@ fn expect_findings_of_the_plots(tab: BrowserTab, chapter: Chapter) {
   }
 
   said = if chapter.has_verdict {
-    report.of(harvest, :bushels)
+    wording.of(harvest, :bushels)
   } else {
-    report.at_face_value(harvest, :bushels)
+    wording.at_face_value(harvest, :bushels)
   }
 
   expect tab.texts(css(".verdict"))
     == ["{said.headline} {said.reason} {said.running else ""}".trim()]
   for wheat in Wheat.all {
-    figure = written(report.average_of(harvest, wheat, said.unit, said.places), said.places)
+    figure = written(wording.average_of(harvest, wheat, said.unit, said.places), said.places)
     star = if said.stars.has(wheat) { "*" } else { "" }
     expect tab.texts(judged)[Int(wheat)] == "{figure}{star}"
   }

@@ -1,7 +1,7 @@
 import test_tabs { BrowserTab, css }
 import office/figures { written }
-import office/report
 import office/verdict { Harvest }
+import office/wording
 import ../steps { caption, counts, fence_in, go_to, open_reports, open_story, sown, yields }
 
 with test_tabs
@@ -118,9 +118,9 @@ test "an empty field has only dashes, and the table follows as she draws" {
 // What a column should say of these yields, which come four to a block.
 fn written_up(tags: [Int]) -> Text {
   harvest = Harvest { replicates: tags.chunks(4).map(block => block), is_blocked: true }
-  said = report.of(harvest, :bushels)
+  said = wording.of(harvest, :bushels)
   averages = Wheat.all.map(wheat => {
-    written(report.average_of(harvest, wheat, said.unit, said.places), said.places)
+    written(wording.average_of(harvest, wheat, said.unit, said.places), said.places)
       + (if said.stars.has(wheat) { "*" } else { "" })
   })
 

@@ -6,9 +6,9 @@ import ./unit { Unit }
 import ./verdict { Harvest }
 import ./wheat { Wheat, wheat_count }
 
-// The averages that are shown with a report take its unit and decimal places. `margin` is the noise
-// as it's printed, in whole numbers of the last place.
-pub data Report {
+// A verdict in words. The averages that are shown with it take its unit and decimal places.
+// `margin` is the noise as it's printed, in whole numbers of the last place.
+pub data Wording {
   headline: Text,
   reason: Text,
   running: Text? = none,
@@ -18,7 +18,7 @@ pub data Report {
   margin: Int? = none,
 }
 
-pub fn of(harvest: Harvest, unit: Unit) -> Report {
+pub fn of(harvest: Harvest, unit: Unit) -> Wording {
   claim result.unit == unit
   claim every wheat: Wheat {
     (result.headline == "{wheat.title} wins") == harvest.is_clear_winner(wheat)
@@ -64,7 +64,7 @@ pub fn of(harvest: Harvest, unit: Unit) -> Report {
 
   headline = if harvest.winner() is some(wheat) { "{wheat.title} wins" } else { "No clear winner" }
   noise = harvest.noise()
-    else return Report { headline, reason: too_few, unit, places: usual_places(unit) }
+    else return Wording { headline, reason: too_few, unit, places: usual_places(unit) }
   places = places_for(harvest, noise, unit)
   margin = margin_of(harvest, noise, unit, places)
   reason = if harvest.leader() is some(leader) {
@@ -77,7 +77,7 @@ pub fn of(harvest: Harvest, unit: Unit) -> Report {
 
   stars = harvest.starred()
   running = if harvest.winner() is none { still_running(stars) } else { none }
-  Report { headline, reason, running, stars, unit, places, margin }
+  Wording { headline, reason, running, stars, unit, places, margin }
 }
 
 // With no winner there are at least two.
@@ -108,7 +108,7 @@ pub proof fn the_unit_changes_no_verdict(harvest: Harvest) {
 }
 
 // What someone would say who gave no thought to noise.
-pub fn at_face_value(harvest: Harvest, unit: Unit) -> Report {
+pub fn at_face_value(harvest: Harvest, unit: Unit) -> Wording {
   claim result.unit == unit
   claim every wheat: Wheat {
     (result.headline == "{wheat.title} is on top") == harvest.is_on_top(wheat)
@@ -126,9 +126,9 @@ pub fn at_face_value(harvest: Harvest, unit: Unit) -> Report {
   }
 
   leader = harvest.leader()
-    else return Report { headline: "A tie", reason: tie, unit, places: usual_places(unit) }
+    else return Wording { headline: "A tie", reason: tie, unit, places: usual_places(unit) }
   places = places_for(harvest, none, unit)
-  Report {
+  Wording {
     headline: "{leader.title} is on top",
     reason: "It leads by {written(lead_of(harvest, leader, unit, places), places)} {unit.name}.",
     unit,

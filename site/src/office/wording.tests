@@ -1,11 +1,11 @@
 fn said_of(replicates: List<List<Int>>, unit: Unit = :bushels) -> Text {
-  report = of(Harvest { replicates, is_blocked: false }, unit)
-  "{report.headline}. {report.reason}"
+  said = of(Harvest { replicates, is_blocked: false }, unit)
+  "{said.headline}. {said.reason}"
 }
 
 fn twice(replicates: List<List<Int>>) -> List<List<Int>> { replicates + replicates }
 
-test "a report gives the lead and the noise for an average plot" {
+test "the wording gives the lead and the noise for an average plot" {
   expect said_of(twice([[700, 600, 500, 400], [720, 620, 520, 420]]))
     == "Amber wins. Amber leads by 10.0 bushels, beyond the noise of 1.8."
   expect said_of(twice([[600, 610, 500, 400], [620, 630, 520, 420]]))
@@ -25,17 +25,17 @@ test "a slim lead is given to two places" {
     == "No clear winner. Amber leads by 0.03 bushels, within the noise of 0.88."
 }
 
-test "a report explains a tie" {
+test "the wording explains a tie" {
   expect said_of(List.filled(4, [7, 7, 1, 1]))
     == "No clear winner. The top wheats yielded the same."
 }
 
-test "a report explains a trial that's too small, whether it has a leader or a tie" {
+test "the wording explains a trial that's too small, whether it has a leader or a tie" {
   expect said_of(List.filled(each(0..4), [each(7, 900), 7, 1, 1]))
     == "No clear winner. It takes four blocks to name a winner."
 }
 
-test "with no clear winner, a report names the wheats that are still in the running" {
+test "with no clear winner, the wording names the wheats that are still in the running" {
   (yields, running) = each(
     ([600, 610, 500, 400], "Still in the running: Amber and Bluejay."),
     ([400, 600, 500, 600], "Still in the running: Bluejay and Damson."),
@@ -55,12 +55,12 @@ test "at face value, any lead will do" {
   )
 
   expect at_face_value(ahead, unit)
-    == Report { headline: "Bluejay is on top", reason, unit, places }
+    == Wording { headline: "Bluejay is on top", reason, unit, places }
   expect at_face_value(Harvest { replicates: [[1, 7, 1, 7]], is_blocked: false }, unit)
-    == Report { headline: "A tie", reason: "The top wheats yielded the same.", unit, places }
+    == Wording { headline: "A tie", reason: "The top wheats yielded the same.", unit, places }
 }
 
-// An average by long division, with the half rounded up. It shares no code with the report.
+// An average by long division, with the half rounded up. It shares no code with the wording.
 fn divided(tenths: Int, plots: Int, unit: Unit, places: Int) -> Int {
   millionths = tenths * (if unit == :tonnes { 6725 } else { 100_000 })
   longer = millionths.floor_div(plots).floor_div(10.pow(5 - places))
@@ -73,8 +73,8 @@ fn with_point(digits: Int, places: Int) -> Text {
 
 fn side_of(amount: Int, line: Int) -> Int { (amount - line).clamp(-1, 1) }
 
-// The figures that a report should have, worked out slowly from the rule in README.md.
-fn expect_figures(harvest: Harvest, unit: Unit, said: Report, noise: Int?) {
+// The figures that a wording should have, worked out slowly from the rule in README.md.
+fn expect_figures(harvest: Harvest, unit: Unit, said: Wording, noise: Int?) {
   plots = harvest.replicates.size
   totals = [0, 1, 2, 3].map(at => harvest.replicates.sum(row => row[at]))
   true_gaps = totals.map(total => totals.sorted()[3] - total)
@@ -128,21 +128,18 @@ test "the figures bear out the headline, however close the call" (
 
   harvest = Harvest { replicates, is_blocked }
   (unit, rate, half_place) = each((Unit.bushels, 1.0, 0.0501), (Unit.tonnes, 0.06725, 0.00501))
-  report = of(harvest, unit)
-  expect_figures(harvest, unit, report, noise)
-  numbers = report.reason.split(' ')
-    .list()
-    .filter_map(word => (word.strip_suffix(".") else word).to_float())
-  [gap, margin] = numbers else panic("{report.reason} should have two figures")
+  said = of(harvest, unit)
+  expect_figures(harvest, unit, said, noise)
+  numbers =
+    said.reason.split(' ').list().filter_map(word => (word.strip_suffix(".") else word).to_float())
+  [gap, margin] = numbers else panic("{said.reason} should have two figures")
   expect margin.is_near(F64(noise) / F64(repeats * 10) * rate, half_place)
   if past_noise > 0 {
-    expect report.headline == "{leader.title} wins"
-      and report.reason.contains("beyond")
+    expect said.headline == "{leader.title} wins"
+      and said.reason.contains("beyond")
       and gap > margin
   } else {
-    expect report.headline == "No clear winner"
-      and report.reason.contains("within")
-      and gap <= margin
+    expect said.headline == "No clear winner" and said.reason.contains("within") and gap <= margin
   }
 }
 
