@@ -21,10 +21,10 @@ var shuffle_seed = story.shuffle_seed
 // Only the views read this, so no trial or score depends on it.
 pub var unit = Unit.bushels
 
-// These three say which trial is on the stage. A report goes by the number of its first field.
+// These three say what's on the stage. That's one field, or a report of it and those that follow.
 pub var chapter = Chapter.plant
 pub var layout = Layout.quarters
-pub var field_number = 0
+pub var first_field = 0
 
 // Which of a report's fields is on the map, counting from its first.
 pub var mapped = 0
@@ -40,16 +40,21 @@ live wet = Study { fields: @wet_fields, edge: usual_edge, shuffle_seed: @shuffle
 live made_up = Study { fields: @made_up_fields, edge: @own_edge, shuffle_seed: @shuffle_seed }
 
 pub live own_trial = @patchy.trial(design_of(:quarters), 0)
-pub live field_numbers = study_of(@chapter.land).fields_of(@field_number, span_in(@chapter))
-pub live trial = study_of(@chapter.land).trial(design_of(@layout), @field_numbers[@mapped])
+pub live field_numbers = study_of(@chapter.land).fields_of(@first_field, span_in(@chapter))
+pub live mapped_field = @field_numbers[@mapped]
+pub live mapped_trial = study_of(@chapter.land).trial(design_of(@layout), @mapped_field)
 
 pub live field_harvests =
-  study_of(@chapter.land).harvests(design_of(@layout), @field_number, span_in(@chapter))
+  study_of(@chapter.land).harvests(design_of(@layout), @first_field, span_in(@chapter))
 
-pub live pooled = Harvest.pooled(@field_harvests)
+// The harvest that the verdict is about. With one field on the stage, it's that field's own.
+pub live judged = Harvest.pooled(@field_harvests)
+
+// She can draw on her blocks wherever they're shown, and throughout a chapter that opens on them.
+pub live can_draw = @layout == :drawn or @chapter.opening_layout() == :drawn
 
 pub fn span_in(wanted: Chapter) -> Span {
-  if wanted == :pool { @span } else { 1 }
+  if wanted.pools_fields { @span } else { 1 }
 }
 
 pub fn study_of(land: Land) -> Study {
@@ -88,8 +93,8 @@ pub action harvest() {
 pub fn name_winner(wheat: Wheat) { @own.name_winner(wheat) }
 
 pub fn show(to: Chapter, wanted: Layout, number: Int) {
-  if to != @chapter or number != @field_number { @mapped = 0 }
-  (@chapter, @layout, @field_number) = (to, wanted, number)
+  if to != @chapter or number != @first_field { @mapped = 0 }
+  (@chapter, @layout, @first_field) = (to, wanted, number)
 }
 
 // No one orchard fools every pattern, since she may have put the best wheat on its rich spots.
@@ -100,17 +105,15 @@ fn opening_field(land: Land) -> Int {
 
 // Within a chapter the field stays the same, so that two layouts can be seen on one soil.
 pub fn show_layout(to: Chapter, wanted: Layout) {
-  show(to, wanted, if to == @chapter { @field_number } else { opening_field(to.land) })
+  show(to, wanted, if to == @chapter { @first_field } else { opening_field(to.land) })
 }
 
 pub fn turn_to(to: Chapter) {
-  if to != @chapter {
-    show_layout(to, to.layouts().first() else panic("a chapter has a layout"))
-  }
+  if to != @chapter { show_layout(to, to.opening_layout()) }
 }
 
-pub fn step_field(step: Int) {
-  show(@chapter, @layout, (@field_number + step).floor_mod(field_count))
+pub fn step_by(step: Int) {
+  show(@chapter, @layout, (@first_field + step).floor_mod(field_count))
 }
 
 pub fn map_field(at: Int) { @mapped = at }

@@ -31,19 +31,20 @@ pub fn Layout.title(self, cut: Cut) -> Text {
   }
 }
 
-// A chapter has one land, so all of its layouts compete on the same fields.
-pub table Chapter | title: Str                 | land: Land | has_verdict: Bool {
-  plant           | "Your own trial"           | :patchy    | false
-  again           | "Was that just bad luck?"  | :patchy    | false
-  repeat          | "Plant it more than once"  | :patchy    | false
-  noise           | "Know when you can't tell" | :patchy    | true
-  orchard         | "The trouble with tidy"    | :orchard   | true
-  shuffle         | "Draw it out of a hat"     | :orchard   | true
-  block           | "Compare neighbors"        | :patchy    | true
-  streak          | "Then comes a wet streak"  | :wet       | true
-  redraw          | "Redraw the blocks"        | :wet       | true
-  pool            | "One field is not enough"  | :wet       | true
-  workshop        | "Now you be the ground"    | :made_up   | true
+// A chapter has one land, so all of its layouts compete on the same fields. One with no verdict
+// goes by face value. One that pools fields judges reports, where the others judge single fields.
+pub table Chapter | title: Str                 | land: Land | has_verdict: Bool | pools_fields: Bool {
+  plant           | "Your own trial"           | :patchy    | false             | false
+  again           | "Was that just bad luck?"  | :patchy    | false             | false
+  repeat          | "Plant it more than once"  | :patchy    | false             | false
+  noise           | "Know when you can't tell" | :patchy    | true              | false
+  orchard         | "The trouble with tidy"    | :orchard   | true              | false
+  shuffle         | "Draw it out of a hat"     | :orchard   | true              | false
+  block           | "Compare neighbors"        | :patchy    | true              | false
+  streak          | "Then comes a wet streak"  | :wet       | true              | false
+  redraw          | "Redraw the blocks"        | :wet       | true              | false
+  pool            | "One field is not enough"  | :wet       | true              | true
+  workshop        | "Now you be the ground"    | :made_up   | true              | false
 }
 
 // The layouts that a chapter compares. It opens on the first, and the others are its rivals.
@@ -57,6 +58,10 @@ pub fn Chapter.layouts(self) -> List<Layout> {
     :redraw | :pool => [:drawn, :surveyed]
     :workshop => [:tidy, :squares, :drawn, :shuffled]
   }
+}
+
+pub fn Chapter.opening_layout(self) -> Layout {
+  @layouts().first() else panic("a chapter has a layout")
 }
 
 // The outcome whose share is a chapter's headline figure.

@@ -3,7 +3,8 @@ import office/verdict { Harvest }
 import ./crop
 import ./study { Outcome, outcome_of }
 
-// `outcomes` goes by field number. `order` has the field numbers, from best outcome to worst.
+// A trial is numbered by its field, and a report by its first. `outcomes` goes by those numbers,
+// and `order` has them from best outcome to worst.
 pub type Tally { pub readonly outcomes: List<Outcome>, pub readonly order: List<Int> }
 
 pub fn Tally.new(outcomes: [Outcome]) -> Tally {
@@ -33,7 +34,7 @@ pub proof fn face_value_goes_by_the_top(harvest: Harvest) {
 
 pub fn Tally.count(self, outcome: Outcome) -> Int { @outcomes.count(other => other == outcome) }
 
-// The next field that had this outcome, going round to the first after the last.
+// The next trial that had this outcome, going round to the first after the last.
 pub fn Tally.next(self, outcome: Outcome, after: Int) -> Int? {
   numbers = @order.filter(number => @outcomes[number] == outcome)
   numbers.first_where(number => number > after) else try numbers.first()

@@ -8,11 +8,8 @@ import ../rules/blocks { Blocking }
 import ../rules/sketch { Sketch }
 import ../rules/story { Chapter, Layout }
 
-// She can draw in the two chapters that follow, though in the last only once her blocks are shown.
-live can_draw = reader.chapter is :redraw | :pool or reader.layout == :drawn
-
 fn show_her_blocks() {
-  reader.show_layout(if @can_draw { reader.chapter } else { :redraw }, :drawn)
+  reader.show_layout(if reader.can_draw { reader.chapter } else { :redraw }, :drawn)
 }
 
 fn start_from(blocking: Blocking) {
@@ -37,7 +34,7 @@ var listener = shortcuts.Listener()
 
 // Moves the focus between the plots and the tools, which are most of the story apart by Tab.
 pub fn jump(event: KeyEvent) {
-  if not @can_draw { return }
+  if not reader.can_draw { return }
   place = @listener.press(event, jumps) else return
   match place {
     :tools => Window.focus("undo")
@@ -61,7 +58,7 @@ pub view Redraw() {
 
   // Scrolling to the tools would turn a later chapter back, so there they float over it while they
   // have the focus. A click is kept from moving the focus, or they'd jump from under it.
-  live is_on_call = @can_draw and reader.chapter != :redraw
+  live is_on_call = reader.can_draw and reader.chapter != :redraw
 
   <p>
     "Drag across four neighboring plots, or tap them, to fence a new block. Keep wet with wet and "

@@ -23,7 +23,7 @@ view Score(chapter: Chapter, layout: Layout) {
   live is_shown = reader.chapter == chapter and reader.layout == layout
 
   fn show_next(outcome: Outcome) {
-    number = @results.next(outcome, reader.field_number) else return
+    number = @results.next(outcome, reader.first_field) else return
     reader.show(chapter, layout, number)
   }
 
@@ -45,7 +45,7 @@ view Score(chapter: Chapter, layout: Layout) {
     if @is_sown {
       <Dots
         results={@results}
-        marked={if reader.chapter == chapter { reader.field_number } else { none }}
+        marked={if reader.chapter == chapter { reader.first_field } else { none }}
         on.pick={reader.show(chapter, layout, value)}
       />
       <div class="counts">

@@ -3,6 +3,7 @@ import icons { Icon }
 import office/findings { Verdict, YieldChart }
 import office/verdict { Harvest }
 import ../reader
+import ../rules/story { Chapter }
 import ../rules/study { Trial, field_count }
 import ./drawing_pad { DrawingPad }
 import ./plots { Fences, Plots }
@@ -17,11 +18,7 @@ pub view Stage() {
     if reader.own.shows_soil() {
       <div class="top"><Trail/><UnitSwitch/></div>
       <Caption/>
-      <Uncovered
-        trial={reader.trial}
-        pooled={reader.pooled}
-        has_verdict={reader.chapter.has_verdict}
-      />
+      <Uncovered trial={reader.mapped_trial} judged={reader.judged} chapter={reader.chapter}/>
     } else {
       <div class="top"><Caption/><UnitSwitch/></div>
       <div class="field"><Quarters/></div>
@@ -29,11 +26,11 @@ pub view Stage() {
   </aside>
 }
 
-// `trial` is on the map, and `pooled` is judged. They're one harvest unless a report has several.
-view Uncovered(trial: Trial, pooled: Harvest, has_verdict: Bool) {
+// `trial` is on the map, and `judged` is its harvest, or that of the whole report that it's in.
+view Uncovered(trial: Trial, judged: Harvest, chapter: Chapter) {
   // A small screen only shows the chart, or a report's table, when it's asked for.
   var is_chart_open = false
-  live has_table = reader.chapter == :pool
+  live has_table = chapter.pools_fields
 
   <div class="field">
     <SoilMap terrain={trial.field.terrain}/>
@@ -43,7 +40,7 @@ view Uncovered(trial: Trial, pooled: Harvest, has_verdict: Bool) {
   </div>
   <SoilKey terrain={trial.field.terrain} unit={reader.unit}/>
   <div class="findings">
-    <Verdict harvest={pooled} has_verdict={has_verdict} unit={reader.unit}/>
+    <Verdict harvest={judged} has_verdict={chapter.has_verdict} unit={reader.unit}/>
     <button
       class="icon small"
       aria-label={if @has_table { "Table of yields" } else { "Chart of yields" }}
@@ -56,7 +53,7 @@ view Uncovered(trial: Trial, pooled: Harvest, has_verdict: Bool) {
       if @has_table {
         <Summary/>
       } else {
-        <YieldChart harvest={pooled} has_verdict={has_verdict} unit={reader.unit}/>
+        <YieldChart harvest={judged} has_verdict={chapter.has_verdict} unit={reader.unit}/>
       }
     </div>
   </div>
@@ -64,28 +61,25 @@ view Uncovered(trial: Trial, pooled: Harvest, has_verdict: Bool) {
 
 view Caption() {
   is_own = reader.chapter == :plant
-  (title, noun) = if reader.chapter == :pool { ("Report", "report") } else { ("Field", "field") }
+  is_report = reader.chapter.pools_fields
+  (title, noun) = if is_report { ("Report", "report") } else { ("Field", "field") }
 
   <header>
     <p class="caption">
       <b>
-        if is_own { "Your field" } else { "{title} {reader.field_number + 1} of {field_count}" }
+        if is_own { "Your field" } else { "{title} {reader.first_field + 1} of {field_count}" }
       </b>
       " · {reader.layout.title(reader.cut)}"
-      if reader.chapter == :pool { " · Field {reader.field_numbers[reader.mapped] + 1}" }
+      if is_report { " · Field {reader.mapped_field + 1}" }
     </p>
-    if reader.chapter.has_verdict and study.outcome_of(reader.pooled) == :wrong {
+    if reader.chapter.has_verdict and study.outcome_of(reader.judged) == :wrong {
       <span class="badge danger">"Fooled"</span>
     }
     if not is_own {
-      <button
-        class="ghost icon small"
-        aria-label="Previous {noun}"
-        on.click={reader.step_field(-1)}
-      >
+      <button class="ghost icon small" aria-label="Previous {noun}" on.click={reader.step_by(-1)}>
         <Icon name={icons.chevron_left}/>
       </button>
-      <button class="ghost icon small" aria-label="Next {noun}" on.click={reader.step_field(1)}>
+      <button class="ghost icon small" aria-label="Next {noun}" on.click={reader.step_by(1)}>
         <Icon name={icons.chevron_right}/>
       </button>
     }

@@ -15,7 +15,7 @@ Line is fields.Fields
 const lines: List<Line> = Wheat.all.map(wheat => Line { wheat }) + [Line { wheat: none }]
 
 pub view Summary() {
-  live harvests = reader.field_harvests + [reader.pooled]
+  live harvests = reader.field_harvests + [reader.judged]
   live titles = ["Wheat"] + reader.field_numbers.map(number => "Field {number + 1}") + ["All"]
 
   // Columns are named by position, so a heading keeps the focus from one report to the next.
@@ -42,7 +42,7 @@ pub view Summary() {
       </tr>
     }
   </data_table.Table>
-  <TableKey pooled={reader.pooled}/>
+  <TableKey pooled={reader.judged}/>
 }
 
 // `at` counts from the report's first field. The headings at either end have no field to map.
