@@ -8,7 +8,7 @@ limits site
   // true yields.
   only site/src/rules/study, site/src/views/soil_map may use site/src/rules/soil.stet
   only site/src/rules/study, site/src/rules/tally, site/src/views/chapters, site/src/views/reveal, site/src/views/workshop may use site/src/rules/crop.stet
-  only site/src/rules/tally, site/src/reader, site/src/views/redraw, site/src/views/scoreboard, site/src/views/stage may use site/src/rules/study.stet
+  only site/src/rules/tally, site/src/reader, site/src/views/scoreboard, site/src/views/stage may use site/src/rules/study.stet
   only site/src/app, site/src/views/ may use site/src/reader.stet
 
   // Fields are made in one place, so no scoreboard can survey some of its own.

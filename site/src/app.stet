@@ -4,18 +4,12 @@ import ./views/chapters { Chapters }
 import ./views/cover { Cover }
 import ./views/ending { Ending }
 import ./views/first_trial { FirstTrial }
-import ./views/focus
+import ./views/keys
 import ./views/place { PlaceKeeper }
-import ./views/redraw
 import ./views/stage { Stage }
 
 view Page() {
-  <main
-    on.keydown={
-      focus.jump(event)
-      redraw.jump(event)
-    }
-  >
+  <main on.keydown={keys.hear(event)}>
     <Cover/>
     <div id="trials" class="scrolly">
       <Stage/>

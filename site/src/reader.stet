@@ -53,6 +53,13 @@ pub live judged = Harvest.pooled(@field_harvests)
 // She can draw on her blocks wherever they're shown, and throughout a chapter that opens on them.
 pub live can_draw = @layout == :drawn or @chapter.opening_layout() == :drawn
 
+pub live score_to_match = right_winners(:surveyed)
+
+// How many single fields name the right winner with this layout, on the land where she draws.
+pub fn right_winners(wanted: Layout) -> Int {
+  study_of(Chapter.redraw.land).outcomes(design_of(wanted)).count(outcome => outcome == :right)
+}
+
 pub fn span_in(wanted: Chapter) -> Span {
   if wanted.pools_fields { @span } else { 1 }
 }
@@ -106,6 +113,10 @@ fn opening_field(land: Land) -> Int {
 // Within a chapter the field stays the same, so that two layouts can be seen on one soil.
 pub fn show_layout(to: Chapter, wanted: Layout) {
   show(to, wanted, if to == @chapter { @first_field } else { opening_field(to.land) })
+}
+
+pub fn show_her_blocks() {
+  show_layout(if @can_draw { @chapter } else { :redraw }, :drawn)
 }
 
 pub fn turn_to(to: Chapter) {

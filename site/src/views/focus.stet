@@ -1,13 +1,8 @@
 // Moves the focus between the stage and the story. The stage comes before the first chapter by Tab,
 // so going there that way would turn the story back.
 import browser
-import widgets/shortcuts { Command }
 import ../reader
 import ../rules/story { Chapter }
-
-const jumps = [Command { id: "units", label: "Go to the unit switch, and back", keys: "u" }]
-
-var listener = shortcuts.Listener()
 
 // Where she left for the switch. The page only scrolls for it from the cover or the closing words.
 data Trip { control: browser.Element, chapter: Chapter, scrolled: F64 }
@@ -23,8 +18,10 @@ pub fn enter(chapter: Chapter) {
   first("#{chapter.name} > [tabindex]").focus(prevent_scroll: true)
 }
 
+pub fn is_on_switch() -> Bool { first(".units").matches(":focus-within") }
+
 // The focus goes to the other unit, so that Enter switches.
-fn go_to_switch() {
+pub fn go_to_switch() {
   control = document.query_selector("main :focus")
   other = first(".units [aria-pressed=false]")
   other.focus(prevent_scroll: true)
@@ -34,21 +31,22 @@ fn go_to_switch() {
   @trip = control.map(left => Trip { control: left, chapter: reader.chapter, scrolled })
 }
 
-fn come_back() {
+pub fn come_back() {
   enter(reader.chapter)
   left = @trip.take() else return
   left.control.focus(prevent_scroll: true)
   if left.chapter == reader.chapter { window.scroll_by(top: -left.scrolled) }
 }
 
-fn is_leaving_stage(event: KeyEvent) -> Bool {
-  if event.key != "Tab" or event.shift { return false }
+pub fn is_at_end_of_stage() -> Bool {
   stops = document.query_selector_all(".stage button:not([tabindex='-1'])")
   stops.last_where(stop => stop.check_visibility()) is some(last) and last.matches(":focus")
 }
 
-pub fn jump(event: KeyEvent) {
-  if is_leaving_stage(event) { enter(reader.chapter) }
-  if event.repeat or @listener.press(event, jumps) is none { return }
-  if first(".units").matches(":focus-within") { come_back() } else { go_to_switch() }
+pub fn go_to_tools() { Window.focus("undo") }
+
+// The pad keeps the plot that she left as its one stop for Tab.
+pub fn go_to_plots() {
+  reader.show_her_blocks()
+  Window.focus_match(".pad [tabindex='0']", 0)
 }

@@ -108,6 +108,15 @@ test "the trip keeps the stage from a control that's out of sight, or isn't in i
   expect_round_trip(tab, 800)
 }
 
+test "holding U down goes to the switch once, and stays there" {
+  set_time_limit(120s)
+  tab = open_story()
+  tab.key_down("u")
+  tab.key_repeat("u")
+  tab.key_up("u")
+  expect tab.is_focused(tonnes)
+}
+
 test "the page names the key, in her first trial and beside the switch" {
   set_time_limit(120s)
   tab = open_tab("/")

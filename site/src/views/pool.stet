@@ -1,6 +1,5 @@
 // The words and controls of the chapter in which several fields make one report.
 import ../reader
-import ./redraw
 
 pub view Pool() {
   <p>
@@ -11,8 +10,8 @@ pub view Pool() {
     "more than the noise, and a lone star wins. Pick a field in the table to see it on the map."
   </p>
   <p>
-    "From one field, our surveyor gets {redraw.to_match} right winners. How many fields do your "
-    "blocks need to match that?"
+    "From one field, our surveyor gets {reader.score_to_match} right winners. How many fields do "
+    "your blocks need to match that?"
   </p>
   <div class="row" role="group" aria-labelledby="span-label">
     <span id="span-label">"Fields in each report"</span>

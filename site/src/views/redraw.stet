@@ -1,60 +1,24 @@
 // The words and tools of the chapter in which the reader draws her own blocks.
 import icons { Icon }
 import office/wheat { wheat_count }
-import widgets/shortcuts { Command }
 import ../drawing
 import ../reader
 import ../rules/blocks { Blocking }
 import ../rules/sketch { Sketch }
-import ../rules/story { Chapter, Layout }
-
-fn show_her_blocks() {
-  reader.show_layout(if reader.can_draw { reader.chapter } else { :redraw }, :drawn)
-}
 
 fn start_from(blocking: Blocking) {
   drawing.start_from(blocking)
-  show_her_blocks()
+  reader.show_her_blocks()
 }
 
 fn undo() {
   if not drawing.can_undo { return }
   drawing.undo_step()
-  show_her_blocks()
+  reader.show_her_blocks()
 }
-
-type Place = tools | plots
-
-const jumps = [
-  Command { id: Place.tools, label: "Go to the drawing tools", keys: "t" },
-  Command { id: Place.plots, label: "Go to the plots", keys: "p" },
-]
-
-var listener = shortcuts.Listener()
-
-// Moves the focus between the plots and the tools, which are most of the story apart by Tab.
-pub fn jump(event: KeyEvent) {
-  if not reader.can_draw { return }
-  place = @listener.press(event, jumps) else return
-  match place {
-    :tools => Window.focus("undo")
-    :plots => {
-      show_her_blocks()
-      Window.focus_match(".pad [tabindex='0']", 0)
-    }
-  }
-}
-
-fn right_winners(layout: Layout) -> Int {
-  reader.study_of(Chapter.redraw.land)
-    .outcomes(reader.design_of(layout))
-    .count(outcome => outcome == :right)
-}
-
-pub live to_match = right_winners(:surveyed)
 
 pub view Redraw() {
-  live shortfall = @to_match - right_winners(:drawn)
+  live shortfall = reader.score_to_match - reader.right_winners(:drawn)
 
   // Scrolling to the tools would turn a later chapter back, so there they float over it while they
   // have the focus. A click is kept from moving the focus, or they'd jump from under it.
