@@ -18,9 +18,6 @@
 
 body { background: var(--paper) }
 
-/* A browser leaves the scroll alone when this changes, so PlaceKeeper can tell what she scrolled. */
-main { min-height: 100vh }
-
 .wheat-amber { --letter: "A"; --wheat: #e9a319; --on-wheat: var(--ink) }
 .wheat-bluejay { --letter: "B"; --wheat: #3672c9; --on-wheat: white }
 .wheat-cricket { --letter: "C"; --wheat: #23835a; --on-wheat: white }
