@@ -2,6 +2,8 @@
 import ../reader
 
 pub view Pool() {
+  to_match = reader.score_to_match
+
   <p>
     "You still have to order seed. So our report " <dfn>"pools"</dfn> " several fields, and judges "
     "all their blocks as one trial. A "
@@ -10,8 +12,8 @@ pub view Pool() {
     "more than the noise, and a lone star wins. Pick a field in the table to see it on the map."
   </p>
   <p>
-    "From one field, our surveyor gets {reader.score_to_match} right winners. How many fields do "
-    "your blocks need to match that?"
+    "From one field, our surveyor gets {to_match} right winners. How many fields do your "
+    "blocks need to match that?"
   </p>
   <div class="row" role="group" aria-labelledby="span-label">
     <span id="span-label">"Fields in each report"</span>
