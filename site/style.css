@@ -1,4 +1,5 @@
 @import "stet/look";
+@import "./window_sizes.css";
 
 @palette { color: #9a6412; gray: warm; buttons: ink }
 
@@ -31,28 +32,9 @@ body { background: var(--paper) }
   *, ::before, ::after { animation: none !important; transition: none !important }
 }
 
-.scrolly {
-  display: grid;
-  grid-template-columns: minmax(17rem, min(27rem, 36%)) minmax(0, 1fr);
-  gap: 4vw;
-  max-width: 92rem;
-  margin-inline: auto;
-  padding-inline: 3.5vw;
-}
-
-.story { order: -1 }
-
-.chapter {
-  display: flex;
-  flex-direction: column;
-  justify-content: center;
-  gap: 1rem;
-  min-height: 100vh;
-  padding-block: 2.5rem;
-}
-
-h2 { margin: 0; font: 700 2rem / 1.1 var(--font-heading); letter-spacing: -.01em }
-:where(.chapter) p { margin: 0; font: 1.16rem / 1.45 var(--font-heading) }
+.chapter { display: flex; flex-direction: column; gap: 1rem }
+h2 { margin: 0; font: 700 var(--heading-size) / 1.1 var(--font-heading); letter-spacing: -.01em }
+:where(.chapter) p { margin: 0; font: var(--prose-size) / 1.45 var(--font-heading) }
 button.primary { min-height: 3rem; padding-inline: 1.5rem; font-size: 1rem }
 dfn { font-style: normal; font-weight: 700; box-shadow: inset 0 -.35em #e9a31955 }
 .segmented, .chapter > button { align-self: start }
@@ -62,14 +44,4 @@ dfn { font-style: normal; font-weight: 700; box-shadow: inset 0 -.35em #e9a31955
 /* A phone only spends room on the keys once a keyboard is in use. */
 @media (any-hover: none) and (any-pointer: coarse) {
   body:not(:has(:focus-visible)) .keys { display: none }
-}
-
-@media (max-width: 860px) and (orientation: portrait) {
-  .scrolly { display: block; min-height: 100vh; padding-inline: 1rem }
-  .story { max-width: 34rem; margin-inline: auto }
-  .chapter { justify-content: start; min-height: 70vh; padding-block: 1.25rem 4rem }
-  /* Whatever is scrolled to has to clear the stage. */
-  .chapter, .chapter * { scroll-margin-top: calc(min(50vw, 28vh) + 9.75rem) }
-  h2 { font-size: 1.6rem }
-  :where(.chapter) p { font-size: 1.08rem }
 }

@@ -1,5 +1,5 @@
 #!/usr/bin/env -S python3 -B
-"""The cover takes its new height while it's out of sight, where Chromium skips drawing it.
+"""The cover takes its new height while it's out of sight, where Chromium skips drawing its stalks.
 
 If it shrank as it came into sight, her place would have been measured on a page that has gone.
 """

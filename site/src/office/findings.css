@@ -34,16 +34,6 @@
 .average, .margin { padding-right: .5em; font-variant-numeric: tabular-nums; text-align: right; white-space: nowrap }
 .star { display: inline-block; width: .5em; margin-right: -.5em; text-align: center }
 
-/* A verdict that only sometimes wrapped would make the field jump. */
-@media (max-width: 73.75em), (max-height: 43.125em) {
-  .verdict { flex-direction: column; align-items: start }
-  .reasons { align-content: start; font-size: min(1em, 3.3cqw) }
-}
-
-@media (max-height: 23em) {
-  .verdict b { font-size: 1.2em }
-}
-
 /* A contrast theme takes away backgrounds. The marks keep theirs, with rims in the theme's ink. */
 @media (forced-colors: active) {
   .scale, .track { forced-color-adjust: none }

@@ -42,7 +42,3 @@ h1 { margin: .8rem 0 1rem; font: 700 clamp(2.8rem, 7vw, 6rem) / 1 var(--font-hea
   translate: -50%;
   background: radial-gradient(50% 100% at top, #53351f 35%, #7c5233 35.5% 58%, #9c6c3f 58.5% 80%, #b98d59 80.5% 99.5%, transparent);
 }
-
-@media (max-width: 600px) {
-  .stand i:nth-child(2n) { display: none }
-}

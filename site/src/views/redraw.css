@@ -10,7 +10,3 @@
   border-radius: 10px;
   background: var(--panel);
 }
-
-@media (orientation: landscape) {
-  .on-call:focus-within { max-width: max(17rem, 33vw) }
-}

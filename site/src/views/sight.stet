@@ -4,6 +4,7 @@ import page { Rect }
 import ../rules/story { Chapter }
 
 // A chapter begins when its top passes this far down the window, which is under a phone's stage.
+// site/window_sizes.css says how high that is.
 const reading_line = 0.65
 
 pub type Part = cover | chapter(Chapter) | ending

@@ -1,3 +1,5 @@
+/* site/window_sizes.css sizes the stage, and makes it compact. On a phone, its --around-field allows
+   for the height of all that's here but the field, so change that if you add a row or some room. */
 .stage {
   position: sticky;
   z-index: 2;
@@ -7,11 +9,6 @@
   justify-content: center;
   gap: .6rem;
   container-type: inline-size;
-  /* The stage narrows on a low window, until its words need the width. */
-  width: min(100%, max(26rem, (100svh - 24rem) * 2));
-  height: 100svh;
-  margin-inline: auto;
-  padding-block: 2px;
 }
 
 .top { display: grid; grid: auto / minmax(0, 1fr); grid-auto-flow: column; align-items: center; gap: .6rem }
@@ -46,40 +43,4 @@ header { display: flex; flex: none; align-items: center; gap: .25rem; min-height
   border: 1px solid var(--rule);
   border-radius: 10px;
   background: var(--panel);
-}
-
-.findings > button { display: none }
-
-/* Large type makes a window low too. */
-@media (max-width: 860px) and (orientation: portrait), (max-height: 590px), (max-height: 33em) {
-  .stage { gap: .2rem; font-size: .8rem }
-  .findings { grid-template-columns: 1fr auto; align-items: center; padding: .3rem .6rem }
-  .findings > button { display: inline-flex }
-  .drawer:not(.open) { display: none }
-
-  .drawer {
-    position: absolute;
-    inset: auto -1px calc(100% + 2px);
-    padding: .5rem .6rem;
-    border: inherit;
-    border-radius: inherit;
-    background: inherit;
-  }
-}
-
-/* Every line that's saved here goes to the field. */
-@media (max-height: 23em) {
-  header, header button { height: 1.625rem; min-height: 0 }
-  .findings { padding-block: .1rem }
-}
-
-@media (max-width: 860px) and (orientation: portrait) {
-  .stage {
-    width: auto;
-    height: auto;
-    margin-inline: -1rem;
-    padding: .2rem max(.75rem, 50vw - 28vh) .5rem;
-    border-bottom: 1px solid var(--rule);
-    background: var(--paper);
-  }
 }

@@ -1,4 +1,4 @@
-/* The type shrinks with the panel, so that six columns of three places still fit side by side. */
+/* The type shrinks with the panel, so that six columns of up to four places still fit side by side. */
 .summary { --row-background: transparent; border: 0; border-radius: 0; background: none; font-size: min(1em, 3.3cqw) }
 .summary :global(table) { width: 100%; min-width: 0; table-layout: fixed; font-size: inherit }
 

@@ -9,9 +9,3 @@
 label { gap: 0; margin: 0 }
 label > span { display: flex; justify-content: space-between }
 input { width: 100%; min-width: 0 }
-
-@media (orientation: landscape) and (min-height: 591px) {
-  .dials { position: sticky; z-index: 1; top: 0 }
-  /* Whatever gets the focus has to clear them. */
-  .dials + :global(.scoreboard button) { scroll-margin-top: 10rem }
-}
