@@ -1,6 +1,6 @@
 import test_tabs { BrowserTab, css, open_tab, role, wait }
 import ./rules/story { Chapter }
-import ./steps { go_to, harvest_and_name, open_story, sown }
+import ./steps { go_to, harvest_and_name, open_page, open_story, press_all, sown }
 
 with test_tabs
 
@@ -97,8 +97,7 @@ test "she's told that she was lucky if the best wheat had the best soil" {
   set_time_limit(120s)
   tab = open_tab("/")
   tab.press_in("Move Cricket", "space")
-  tab.press("left")
-  tab.press("space")
+  press_all(tab, "left space")
   harvest_and_name(tab, "Cricket")
   expect tab.is_visible("Right, but you were lucky")
 }
@@ -142,8 +141,7 @@ fn can_read_heading(tab: BrowserTab, window_height: Int) -> Bool {
 test "on any screen, each step of her own trial opens with its heading in sight" {
   set_time_limit(180s)
   (width, height) = each((320, 400), (390, 664), (667, 320), (768, 1024), (1280, 600))
-  tab = open_tab("/")
-  tab.set_reduced_motion(true)
+  tab = open_page()
   tab.resize(width, height)
   tab.click("Plant your field")
   expect can_read_heading(tab, height)

@@ -1,6 +1,9 @@
 import random
 import test_tabs { BrowserTab, becomes_true, css }
-import ./steps { counts, go_to, harvest_and_name, open_story, shows_block, sown }
+import ./steps {
+  counts, go_to, harvest_and_name, open_story, picked, press_all, progress, shows_block, sown,
+  verdict,
+}
 
 with test_tabs
 
@@ -31,10 +34,6 @@ fn touch(tab: BrowserTab, from: Int, to: Int, finger: Int = 1) {
   tab.finger_down(css(".pad"), start.0, start.1, finger: finger)
   tab.finger_move(css(".pad"), end.0, end.1, finger: finger)
 }
-
-fn progress(tab: BrowserTab) -> Text { tab.texts(css(".progress"))[0] }
-
-fn picked(tab: BrowserTab) -> Int { tab.count(css(".pad [aria-pressed=true]")) }
 
 test "a drag fences a block and leaves the rest of those it cut fallow, until it's undone" {
   set_time_limit(120s)
@@ -110,13 +109,9 @@ test "the keys draw a block, and Escape gives up on one" {
   tab.press_in("Row 1, column 1, block 1", "enter")
   tab.press("escape")
   expect picked(tab) == 0
-  for key in ["left", "space", "down", "space", "down", "space", "right", "enter"] {
-    tab.press(key)
-  }
-
+  press_all(tab, "left space down space down space right enter")
   expect shows_block(tab, [0, 8, 16, 17])
-  for key in ["up", "left"] { tab.press(key) }
-
+  press_all(tab, "up left")
   expect tab.is_focused(css("#cell-8"))
 }
 
@@ -181,7 +176,7 @@ test "an empty field, or one with a single block, has no clear winner" {
   tab.click("Clear")
   expect counts(tab, "#redraw .layout-drawn").is_empty() and tab.count(css(".plot")) == 0
   drag_over(tab, [0, 3])
-  expect tab.texts(css(".verdict")) == ["No clear winner It takes four blocks to name a winner."]
+  expect verdict(tab) == "No clear winner It takes four blocks to name a winner."
 }
 
 test "after Clear, all 32 plots have outlines that don't touch" {

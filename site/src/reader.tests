@@ -2,7 +2,8 @@ import test_tabs { becomes_true, css, open_tab }
 import ./rules/soil { Field }
 import ./rules/story
 import ./steps {
-  caption, corners, counts, go_to, harvest_and_name, open_story, shows_block, sown, yields,
+  caption, corners, counts, go_to, harvest_and_name, open_story, press_all, progress, shows_block,
+  sown, verdict, yields,
 }
 
 with test_tabs
@@ -114,7 +115,7 @@ test "on the orchard, shuffling all but does away with wrong winners" {
   set_time_limit(120s)
   tab = open_story()
   go_to(tab, :orchard)
-  expect tab.has_text(css(".verdict"), " wins") and not tab.has_text(css(".verdict"), "Cricket")
+  expect verdict(tab).contains(" wins") and not verdict(tab).contains("Cricket")
   expect tab.is_visible("Fooled")
   tab.click(css("#orchard button.right"))
   expect not tab.is_visible("Fooled")
@@ -139,8 +140,7 @@ test "wherever she puts the best wheat, the orchard fools her pattern and shuffl
   moves = each("left left", "left", "", "right")
   tab = open_tab("/")
   tab.press_in("Move Cricket", "space")
-  for key in "{moves} space".words() { tab.press(key) }
-
+  press_all(tab, "{moves} space")
   harvest_and_name(tab, "Amber")
   go_to(tab, :orchard)
   expect tab.is_visible("Fooled")
@@ -182,7 +182,7 @@ test "either shuffle deals the later chapters' blocks afresh, and leaves a patte
   tab = open_story()
   tab.click(each("Shuffle again", "Shuffle within blocks"))
   expect counts(tab, "#redraw") == [67, 383, 50, 0, 277, 222, 1, 0]
-  expect tab.texts(css(".progress")) == ["8 blocks. You're 210 right winners behind the surveyor."]
+  expect progress(tab) == "8 blocks. You're 210 right winners behind the surveyor."
   expect tab.has_text(css("#pool"), "our surveyor gets 277 right winners")
   expect counts(tab, "#noise") == [100, 400, 0, 0]
 }

@@ -1,8 +1,20 @@
-// Steps that the page tests share.
-import test_tabs { BrowserTab, css, open_tab, wait }
+// The steps and questions that the page tests share.
+import test_tabs { BrowserTab, css, open_blank_tab, wait }
 import ./rules/fence
 import ./rules/grid { Cell }
 import ./rules/story { Chapter }
+
+pub const bushels = css(".units button", text: "bu/ac")
+pub const tonnes = css(".units button", text: "t/ha")
+
+// Opens the page with its animations off, so that a scroll ends at once.
+pub fn open_page(has_touch_screen: Bool = false) -> BrowserTab {
+  tab = open_blank_tab()
+  if has_touch_screen { tab.add_touch_screen() }
+  tab.visit("/")
+  tab.set_reduced_motion(true)
+  tab
+}
 
 pub fn harvest_and_name(tab: BrowserTab, wheat: Str) {
   tab.click("Harvest the field")
@@ -11,16 +23,20 @@ pub fn harvest_and_name(tab: BrowserTab, wheat: Str) {
 }
 
 // Opens the page, and plays the first trial so that the rest of the story is there.
-pub fn open_story() -> BrowserTab {
-  tab = open_tab("/")
-  tab.set_reduced_motion(true)
+pub fn open_story(has_touch_screen: Bool = false) -> BrowserTab {
+  tab = open_page(has_touch_screen: has_touch_screen)
   harvest_and_name(tab, "Bluejay")
   tab
 }
 
 pub fn go_to(tab: BrowserTab, chapter: Chapter) { tab.click("Go to {chapter.title}") }
 
-pub fn staged(tab: BrowserTab) -> Chapter { Chapter.all[tab.count(css("nav .passed")) - 1] }
+// The chapter that's on the stage. The trail has to tell the eye and a screen reader the same.
+pub fn staged(tab: BrowserTab) -> Chapter {
+  chapter = Chapter.all[tab.count(css("nav .passed")) - 1]
+  expect tab.attribute("Go to {chapter.title}", "aria-current") == "true"
+  chapter
+}
 
 pub fn scroll(tab: BrowserTab, pixels: F64) {
   tab.scroll_by(css(".caption"), 0.0, pixels)
@@ -31,6 +47,17 @@ pub fn press_all(tab: BrowserTab, keys: Str) {
   for key in keys.words() { tab.press(key) }
 
   wait(100ms)
+}
+
+// Each selector has to match something, and all that it matches has to be inside the window.
+pub fn expect_in_window(tab: BrowserTab, selectors: [Str], width: Int, height: Int) {
+  for selector in selectors {
+    boxes = tab.bounding_boxes(css(selector))
+    expect not boxes.is_empty()
+    for box in boxes {
+      expect 0.0 <= box.x <= F64(width) - box.width and 0.0 <= box.y <= F64(height) - box.height
+    }
+  }
 }
 
 // Whether what has the focus is in the window, and isn't behind the stage.
@@ -68,9 +95,19 @@ pub fn set_dials(
   tab.type("Cricket's edge", "{edge}")
 }
 
-pub fn caption(tab: BrowserTab) -> Text { tab.texts(css(".caption"))[0] }
+fn only_text(tab: BrowserTab, selector: Str) -> Text {
+  [text] = tab.texts(css(selector)) else panic("there should be just one {selector}")
+  text
+}
 
-pub fn verdict(tab: BrowserTab) -> Text { tab.texts(css(".verdict"))[0] }
+pub fn caption(tab: BrowserTab) -> Text { only_text(tab, ".caption") }
+
+pub fn verdict(tab: BrowserTab) -> Text { only_text(tab, ".verdict") }
+
+pub fn progress(tab: BrowserTab) -> Text { only_text(tab, ".progress") }
+
+// How many plots her half-drawn block has.
+pub fn picked(tab: BrowserTab) -> Int { tab.count(css(".pad [aria-pressed=true]")) }
 
 // The numbers under the dots of the scores that are inside this selector.
 pub fn counts(tab: BrowserTab, within: Str) -> List<Int> {

@@ -1,12 +1,11 @@
 import test_tabs { BrowserTab, css, open_tab }
 import ../rules/story { Chapter }
 import ../steps {
-  can_see_focus, caption, go_to, open_story, press_all, scroll, staged, step_on, verdict,
+  can_see_focus, caption, go_to, open_story, picked, press_all, scroll, staged, step_on, tonnes,
+  verdict,
 }
 
 with test_tabs
-
-const tonnes = css(".units button", text: "t/ha")
 
 fn tab_to(tab: BrowserTab, target: Str, chapter: Chapter) {
   for _ in 0..20 {
@@ -102,7 +101,7 @@ test "the trip keeps the stage from a control that's out of sight, or isn't in i
     expect_round_trip(tab, 800)
   }
 
-  expect caption(tab).starts_with("Report 2") and tab.count(css(".pad [aria-pressed=true]")) == 1
+  expect caption(tab).starts_with("Report 2") and picked(tab) == 1
   tab.press_in(css("summary"), "enter")
   press_all(tab, "")
   expect_round_trip(tab, 800)

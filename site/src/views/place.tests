@@ -1,8 +1,9 @@
 import random
-import test_tabs { BrowserTab, css, open_tab, wait }
+import test_tabs { BrowserTab, css, wait }
 import ../rules/story { Chapter }
 import ../steps {
-  caption, fence_in, go_to, harvest_and_name, open_story, scroll, staged, step_on, verdict,
+  caption, fence_in, go_to, harvest_and_name, open_page, open_story, progress, scroll, staged,
+  step_on, verdict,
 }
 
 with test_tabs
@@ -77,7 +78,7 @@ test "each chapter stays on the stage through both turns, and so does a half-dra
     for size in [(844, 390), (390, 844)] {
       resize(tab, size)
       expect staged(tab) == chapter and share_of_view(tab, "#{chapter.name}", size) > 0.9
-      if chapter == :redraw { expect tab.has_text(css(".progress"), "2 of 4 plots picked") }
+      if chapter == :redraw { expect progress(tab).contains("2 of 4 plots picked") }
     }
   }
 }
@@ -116,8 +117,7 @@ test "wherever she has scrolled to, no change of size changes the stage or takes
 test "she stays on the cover, on the closing words, or on a trial that she hasn't harvested" {
   set_time_limit(180s)
   part = each(".cover", ".ending", "#plant")
-  tab = open_tab("/")
-  tab.set_reduced_motion(true)
+  tab = open_page()
   if part == ".ending" { harvest_and_name(tab, "Bluejay") }
   tab.scroll_by(css(".caption"), 0.0, tab.bounding_box(css(part)).y)
   for size in [(390, 800), (844, 390), (390, 800), (1920, 1000), (780, 304), (1280, 800)] {

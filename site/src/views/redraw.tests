@@ -1,8 +1,8 @@
-import test_tabs { BrowserTab, css, open_blank_tab }
+import test_tabs { css }
 import ../rules/story { Chapter }
 import ../steps {
-  can_see_focus, caption, counts, go_to, harvest_and_name, open_story, press_all, shows_block, sown,
-  step_on,
+  can_see_focus, caption, counts, go_to, harvest_and_name, open_page, open_story, picked, press_all,
+  shows_block, sown, staged, step_on,
 }
 
 with test_tabs
@@ -10,16 +10,12 @@ with test_tabs
 // Its label would match its tooltip too, which shows while it has the focus.
 const undo_button = css("[aria-label=Undo]")
 
-fn is_staged(tab: BrowserTab, title: Str) -> Bool {
-  tab.attribute("Go to {title}", "aria-current") == "true"
-}
-
 test "by the keyboard alone, she fences a block, undoes it and goes back to the plots" {
   set_time_limit(120s)
   tab = open_story()
   tab.press_in("Go to Redraw the blocks", "enter")
   always(
-    () => is_staged(tab, "Redraw the blocks"),
+    () => staged(tab) == :redraw,
     () => {
       press_all(tab, "p space right space right space right space")
       expect shows_block(tab, [0, 1, 2, 3])
@@ -50,13 +46,13 @@ test "wherever she can draw, a key goes to the tools and a key comes back, and n
       press_all(tab, "space right space")
       before = (caption(tab), sown(tab))
       always(
-        () => is_staged(tab, chapter.title),
+        () => staged(tab) == chapter,
         () => {
           press_all(tab, "t")
           expect tab.is_focused(undo_button) and can_see_focus(tab, height)
           press_all(tab, "p")
           expect tab.is_focused(css("#cell-10")) and can_see_focus(tab, height)
-          expect tab.count(css(".pad [aria-pressed=true]")) == 2
+          expect picked(tab) == 2
 
           // Using a tool keeps the chapter too.
           press_all(tab, "right space right space t enter p")
@@ -74,7 +70,7 @@ test "the keys work only where she can draw, and P brings her blocks back on the
   tab = open_story()
   tab.press_in("Go to Compare neighbors", "enter")
   press_all(tab, "t p")
-  expect is_staged(tab, "Compare neighbors") and tab.is_focused(css("#block h2"))
+  expect staged(tab) == :block and tab.is_focused(css("#block h2"))
   go_to(tab, :redraw)
   tab.click(css("#redraw .layout-surveyed .title"))
   press_all(tab, "t enter ctrl+p")
@@ -90,7 +86,7 @@ test "among the reports, the keys keep the chapter and the report, whichever lay
   step_on(tab)
   tab.click(css("#pool .layout-surveyed .title"))
   press_all(tab, "t")
-  expect tab.is_focused(undo_button) and is_staged(tab, "One field is not enough")
+  expect tab.is_focused(undo_button) and staged(tab) == :pool
   press_all(tab, "p")
   expect caption(tab).starts_with("Report 2 of 500 · Your blocks")
     and tab.is_focused(css("#cell-0"))
@@ -103,16 +99,13 @@ test "the tools that float over a later chapter can be clicked too" {
   tab.click(css("#{chapter.name} .layout-drawn .title"))
   press_all(tab, "t")
   tab.click("Rows")
-  expect shows_block(tab, [0, 1, 2, 3]) and is_staged(tab, chapter.title)
+  expect shows_block(tab, [0, 1, 2, 3]) and staged(tab) == chapter
 }
 
 test "the chapter names the keys, but on a phone only once a key is pressed" {
   set_time_limit(120s)
-  tab = open_blank_tab()
   is_phone = each(false, true)
-  if is_phone { tab.add_touch_screen() }
-  tab.visit("/")
-  tab.set_reduced_motion(true)
+  tab = open_page(has_touch_screen: is_phone)
   tab.resize(390, 800)
   harvest_and_name(tab, "Amber")
   go_to(tab, :redraw)

@@ -1,7 +1,7 @@
-import test_tabs { BrowserTab, css, open_tab }
+import test_tabs { BrowserTab, css }
 import office/unit { Unit }
 import office/wheat { Wheat }
-import ../steps { harvest_and_name, verdict }
+import ../steps { harvest_and_name, open_page, press_all, verdict }
 
 with test_tabs
 
@@ -26,11 +26,10 @@ fn top_gap(amounts: [Int]) -> Int { amounts.sorted()[3] - amounts.sorted()[2] }
 test "each amount in the words of her first trial can be worked out from its table, in any unit" {
   set_time_limit(120s)
   turns = each(0..4)
-  tab = open_tab("/")
-  tab.set_reduced_motion(true)
+  tab = open_page()
   for wheat in reverse Wheat.all[4 - turns..] {
     tab.press_in("Move {wheat.title}", "space")
-    for key in ["left", "left", "left", "space"] { tab.press(key) }
+    press_all(tab, "left left left space")
   }
 
   expect tab.texts(css(".stake"))[turns] == "Amber"

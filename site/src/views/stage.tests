@@ -1,10 +1,12 @@
 import test_tabs { BrowserTab, css, role, wait }
 import office/figures { written }
-import office/verdict { Harvest }
+import office/verdict as office_verdict { Harvest }
 import office/wheat { Wheat }
 import office/wording
 import ../rules/story { Chapter }
-import ../steps { counts, fence_in, go_to, open_story, set_dials, step_on, yields }
+import ../steps {
+  bushels, counts, fence_in, go_to, open_story, set_dials, step_on, tonnes, verdict, yields,
+}
 
 with test_tabs
 
@@ -19,7 +21,7 @@ fn reading(tab: BrowserTab, selector: Str, along: F64 = 0.5) -> F64 {
 test "before the chapter on noise, the stage only says which wheat is on top" {
   set_time_limit(120s)
   tab = open_story()
-  expect tab.texts(css(".verdict")) == ["Bluejay is on top It leads by 7.8 bushels."]
+  expect verdict(tab) == "Bluejay is on top It leads by 7.8 bushels."
   expect tab.count(css(".chart .noise")) == 0
 }
 
@@ -34,9 +36,8 @@ test "the chart and the verdict follow from the yields on the plots" {
   ]
 
   expect tab.texts(css(".average")) == ["61.8*", "61.0*", "63.9*", "59.9*"]
-  expect tab.texts(css(".verdict")) == [
-    "No clear winner Cricket leads by 2.1 bushels, within the noise of 6.4. All four are still in the running.",
-  ]
+  expect verdict(tab)
+    == "No clear winner Cricket leads by 2.1 bushels, within the noise of 6.4. All four are still in the running."
   expect reading(tab, ".wheat-amber .grain:first-child").is_near(54.1, 0.1)
   expect reading(tab, ".wheat-cricket .mean").is_near(63.9, 0.1)
   expect reading(tab, ".chart .noise", along: 0.0).is_near(61.8, 0.1)
@@ -53,8 +54,7 @@ test "in blocks, the chart and the verdict both take the blocks out of the noise
     532, 528, 572, 509, 567, 573, 656, 570, 569, 572, 695, 614, 618, 568, 681, 571,
   ]
 
-  expect tab.texts(css(".verdict"))
-    == ["Cricket wins Cricket leads by 5.7 bushels, beyond the noise of 3.1."]
+  expect verdict(tab) == "Cricket wins Cricket leads by 5.7 bushels, beyond the noise of 3.1."
   expect reading(tab, ".chart .noise", along: 0.0).is_near(60.5, 0.1)
   expect reading(tab, ".chart .noise", along: 1.0).is_near(60.5 + 3.05, 0.1)
 }
@@ -82,7 +82,7 @@ test "a band of noise that's wider than the plots' spread is drawn to its end" {
   for _ in 0..2 { tab.click("Next field") }
 
   expect yields(tab).max() == 796 and tab.texts(css(".average")).sorted()[2] == "62.5*"
-  expect tab.has_text(css(".verdict"), "within the noise of 19.4.")
+  expect verdict(tab).contains("within the noise of 19.4.")
   expect reading(tab, ".chart .noise", along: 1.0).is_near(62.5 + 19.4, 0.15)
 }
 
@@ -101,13 +101,12 @@ test "it takes four blocks to get a band of noise, or any winner" {
   fence_square(tab, 4)
   expect counts(tab, "#redraw .layout-drawn") == [0, 372, 128, 0]
   expect tab.texts(css(".average")) == ["55.8", "59.7", "58.5", "57.9"]
-  expect tab.texts(css(".verdict")) == ["No clear winner It takes four blocks to name a winner."]
+  expect verdict(tab) == "No clear winner It takes four blocks to name a winner."
   expect tab.count(css(".chart .noise")) == 0 and yields(tab).size == 12
   fence_square(tab, 6)
   expect counts(tab, "#redraw .layout-drawn") == [21, 379, 100, 0]
-  expect tab.texts(css(".verdict")) == [
-    "No clear winner Cricket leads by 0.5 bushels, within the noise of 6.9. All four are still in the running.",
-  ]
+  expect verdict(tab)
+    == "No clear winner Cricket leads by 0.5 bushels, within the noise of 6.9. All four are still in the running."
   expect tab.count(css(".chart .noise")) == 1
 
   set_dials(tab, patches: 0, orchard: 15, streak: 0, edge: 1)
@@ -148,13 +147,13 @@ test "at face value, a tie is called a tie in either unit, and has no stars" {
 
   tie = "A tie The top wheats yielded the same."
   expect_findings(tab, ["52.6", "63.8", "59.6", "63.8"], tie)
-  tab.click("Tonnes per hectare")
+  tab.click(tonnes)
   expect_findings(tab, ["3.54", "4.29", "4.01", "4.29"], tie)
 }
 
-fn expect_findings(tab: BrowserTab, averages: List<Text>, verdict: Str) {
+fn expect_findings(tab: BrowserTab, averages: List<Text>, words: Str) {
   expect tab.texts(css(".average")) == averages
-  expect tab.texts(css(".verdict")) == [verdict]
+  expect verdict(tab) == words
 }
 
 test "averages of 58.1 and 57.9 go with a lead of 0.2" {
@@ -195,7 +194,7 @@ test "the field stays put as stars and their sentence come and go" {
   expect findings.y + findings.height <= F64(height)
   for control in ["#redraw .layout-surveyed .title", "#redraw .tools .end"] {
     tab.click(css(control))
-    expect not tab.has_text(css(".verdict"), "running")
+    expect not verdict(tab).contains("running")
     expect tab.bounding_box(css(".findings")).height == findings.height
     expect tab.bounding_box(css(".field")).y == field.y
   }
@@ -257,9 +256,9 @@ test "a call that takes two places in bushels can take four in tonnes" {
   for _ in 448..501 { tab.click("Previous field") }
 
   running = "Still in the running: Bluejay, Cricket and Damson."
-  expect tab.texts(css(".verdict"))
-    == ["No clear winner Cricket leads by 2.14 bushels, within the noise of 3.41. {running}"]
-  tab.click("Tonnes per hectare")
+  expect verdict(tab)
+    == "No clear winner Cricket leads by 2.14 bushels, within the noise of 3.41. {running}"
+  tab.click(tonnes)
   expect_findings(
     tab,
     ["3.6239", "3.6870*", "3.9156*", "3.7719*"],
@@ -303,12 +302,12 @@ const judged_noise = css(".chart + .star-key, td:last-child .margin")
 test "in every chapter, subtracting the top two averages gives the stated lead" {
   set_time_limit(300s)
   tab = open_story()
-  tab.click(each("Bushels per acre", "Tonnes per hectare"))
+  tab.click(each(bushels, tonnes))
   for chapter in Chapter.all[1..] {
     go_to(tab, chapter)
     for _ in 0..8 {
       averages = figures_in(tab.texts(judged).join(" ")).sorted()
-      said = tab.texts(css(".verdict"))[0]
+      said = verdict(tab)
       stated = figures_in(said)
       if said.contains("leads by") {
         expect stated[0].0 == averages[3].0 - averages[2].0 > 0
@@ -339,9 +338,8 @@ test "a wet streak of 14 gets a verdict like any other" {
   tab.type("Wet streak", "14")
   tab.click(css("#workshop .layout-squares .title"))
   expect tab.texts(css(".average")) == ["56.3*", "59.9*", "61.1*", "56.4*"]
-  expect tab.texts(css(".verdict")) == [
-    "No clear winner Cricket leads by 1.2 bushels, within the noise of 6.0. All four are still in the running.",
-  ]
+  expect verdict(tab)
+    == "No clear winner Cricket leads by 1.2 bushels, within the noise of 6.0. All four are still in the running."
 }
 
 // The harvest is read off the plots and fences, as a grower would, so the soil can't come with it.
@@ -358,8 +356,7 @@ fn expect_findings_of_the_plots(tab: BrowserTab, chapter: Chapter) {
     wording.at_face_value(harvest, :bushels)
   }
 
-  expect tab.texts(css(".verdict"))
-    == ["{said.headline} {said.reason} {said.running else ""}".trim()]
+  expect verdict(tab) == "{said.headline} {said.reason} {said.running else ""}".trim()
   for wheat in Wheat.all {
     figure = written(wording.average_of(harvest, wheat, said.unit, said.places), said.places)
     star = if said.stars.has(wheat) { "*" } else { "" }

@@ -1,15 +1,9 @@
 import random
-import test_tabs { BrowserTab, css, open_blank_tab, wait }
+import test_tabs { BrowserTab, css, wait }
 import ../rules/story { Chapter }
-import ../steps { go_to, harvest_and_name, open_reports, open_story, scroll, verdict }
+import ../steps { expect_in_window, go_to, open_reports, open_story, scroll, tonnes, verdict }
 
 with test_tabs
-
-fn expect_in_window(tab: BrowserTab, selector: Str, width: Int, height: Int) {
-  for box in tab.bounding_boxes(css(selector)) {
-    expect 0.0 <= box.x <= F64(width) - box.width and 0.0 <= box.y <= F64(height) - box.height
-  }
-}
 
 test "on a phone on its side, the whole stage is in the window" {
   set_time_limit(120s)
@@ -21,12 +15,12 @@ test "on a phone on its side, the whole stage is in the window" {
   expect verdict(tab)
     == "No clear winner Bluejay leads by 0.2 bushels, within the noise of 3.8. "
       + "All four are still in the running."
-  expect_in_window(tab, ".stage :is(nav, .units, header button, .plot, .verdict)", width, height)
+  expect_in_window(tab, [".stage :is(nav, .units, header button, .plot, .verdict)"], width, height)
 }
 
 fn expect_whole_stage(tab: BrowserTab, width: Int, height: Int) {
   parts = ".stage :is(nav, .units, header, header button, .field, .soil-key, .findings, .reasons *)"
-  expect_in_window(tab, parts, width, height)
+  expect_in_window(tab, [parts], width, height)
   field = tab.bounding_box(css(".field"))
   expect field.width.is_near(field.height * 2.0, 1.0)
   expect not field.overlaps(tab.bounding_box(css(".findings")))
@@ -37,7 +31,7 @@ fn expect_whole_stage(tab: BrowserTab, width: Int, height: Int) {
 
   is_shut = not tab.is_visible(css(".drawer"))
   if is_shut { tab.click(css(".findings > button")) }
-  expect_in_window(tab, ".drawer, .drawer :is(.lane, tr, .star-key)", width, height)
+  expect_in_window(tab, [".drawer", ".drawer :is(.lane, tr, .star-key)"], width, height)
   expect not tab.bounding_box(css(".drawer")).overlaps(tab.bounding_box(css(".units")))
   if is_shut { tab.click(css(".findings > button")) }
 }
@@ -45,13 +39,9 @@ fn expect_whole_stage(tab: BrowserTab, width: Int, height: Int) {
 test "in the lowest windows, every chapter has its whole stage in sight" {
   set_time_limit(180s)
   (width, height) = each((640, 300), (915, 300))
-  tab = open_blank_tab()
 
   // Buttons are larger on a touch screen.
-  if each(false, true) { tab.add_touch_screen() }
-  tab.visit("/")
-  tab.set_reduced_motion(true)
-  harvest_and_name(tab, "Bluejay")
+  tab = open_story(has_touch_screen: each(false, true))
   tab.resize(width, height)
   for chapter in Chapter.all {
     tab.press_in("Go to {chapter.title}", "enter")
@@ -66,7 +56,7 @@ test "a window of any height has room for the longest verdict, and for the table
   tab.click(css("#pool .layout-surveyed .title"))
   for _ in 491..501 { tab.click("Previous report") }
 
-  tab.click("Tonnes per hectare")
+  tab.click(tonnes)
   expect verdict(tab).contains("within the noise of 0.1576. Still in the running")
   var rng = random.new(1)
   for height in 300..900 by 15 {

@@ -1,8 +1,11 @@
 import test_tabs { BrowserTab, css }
 import office/figures { written }
-import office/verdict { Harvest }
+import office/verdict as office_verdict { Harvest }
 import office/wording
-import ../steps { caption, counts, fence_in, go_to, open_reports, open_story, sown, yields }
+import ../steps {
+  caption, counts, expect_in_window, fence_in, go_to, open_reports, open_story, sown, verdict,
+  yields,
+}
 
 with test_tabs
 
@@ -52,14 +55,14 @@ test "a heading puts its field on the map, until there's another report" {
   go_to(tab, :pool)
   for _ in 0..2 { tab.click("Previous report") }
 
-  before = (rows(tab), steps.verdict(tab))
+  before = (rows(tab), verdict(tab))
   expect rows(tab)[0] == "Wheat Field 499 Field 500 Field 1 Field 2 All"
     and on_map(tab) == "Field 499"
   expect column(tab, 4) == "56.46 55.37 58.99* 55.59 2.51"
   expect before.1 == "Cricket wins Cricket leads by 2.53 bushels, beyond the noise of 2.51."
   tab.click("Field 1")
   expect on_map(tab) == "Field 1" and (sown(tab), yields(tab)) == first_field
-  expect (rows(tab), steps.verdict(tab)) == before
+  expect (rows(tab), verdict(tab)) == before
   tab.click(css("#pool .layout-surveyed .title"))
   expect caption(tab) == "Report 499 of 500 · Our surveyor's blocks · Field 1"
   expect on_map(tab) == "Field 1" and yields(tab).sum() == first_field.1.sum()
@@ -96,7 +99,7 @@ test "a report's closest calls get three places" {
   for _ in 1..20 { tab.click("Next report") }
 
   expect column(tab, 2) == "56.938 54.375 59.350* 57.213* 2.144"
-  expect steps.verdict(tab)
+  expect verdict(tab)
     == "No clear winner Cricket leads by 2.137 bushels, within the noise of 2.144. "
       + "Still in the running: Cricket and Damson."
 }
@@ -166,11 +169,7 @@ test "with five fields, the whole table can be read, with the map too if there's
   if is_small { tab.click("Table of yields") }
   whole = tab.bounding_box(css(".summary"))
   expect whole.overlaps(tab.bounding_box(css(".field"))) == is_small
-  for part in [".field", ".verdict", ".summary", ".star-key"] {
-    box = tab.bounding_box(css(part))
-    expect 0.0 <= box.y <= F64(height) - box.height and 0.0 <= box.x <= F64(width) - box.width
-  }
-
+  expect_in_window(tab, [".field", ".verdict", ".summary", ".star-key"], width, height)
   expect not tab.overflows_horizontally(css("html"))
     and not tab.overflows_horizontally(css(".summary"))
 

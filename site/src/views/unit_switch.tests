@@ -2,13 +2,11 @@ import test_tabs { BrowserTab, css, open_tab, role, wait }
 import office/wheat { Wheat }
 import ../rules/story { Chapter }
 import ../steps {
-  caption, counts, fence_in, go_to, open_reports, open_story, shows_block, step_on, verdict, yields,
+  bushels, caption, counts, expect_in_window, fence_in, go_to, open_page, open_reports, open_story,
+  picked, press_all, progress, shows_block, step_on, tonnes, verdict, yields,
 }
 
 with test_tabs
-
-const bushels = css(".units button", text: "bu/ac")
-const tonnes = css(".units button", text: "t/ha")
 
 fn chosen(tab: BrowserTab) -> List<Text> { tab.texts(css(".units [aria-pressed=true]")) }
 
@@ -89,15 +87,12 @@ test "switching by keyboard keeps the field, the layout and the scores, there an
   tab.click(css("#redraw .layout-surveyed .title"))
   for _ in 1..8 { step_on(tab) }
 
-  tab.press("shift+tab")
-  tab.press("shift+tab")
-  tab.press("space")
+  press_all(tab, "shift+tab shift+tab space")
   expect tab.is_focused(tonnes) and caption(tab) == "Field 8 of 500 · Our surveyor's blocks"
   expect averages(tab) == "3.70 3.52 4.07* 3.59"
   expect verdict(tab) == "Cricket wins Cricket leads by 0.37 tonnes, beyond the noise of 0.28."
   expect counts(tab, "#redraw") == [79, 383, 38, 0, 252, 243, 5, 0]
-  tab.press("shift+tab")
-  tab.press("enter")
+  press_all(tab, "shift+tab enter")
   expect averages(tab) == "55.0 52.4 60.5* 53.4"
   expect verdict(tab) == "Cricket wins Cricket leads by 5.5 bushels, beyond the noise of 4.2."
 }
@@ -129,9 +124,9 @@ test "switching keeps a half-drawn block, isn't a step to undo, and isn't saved"
   tab.click("Rows")
   fence_in(tab, [0, 8])
   tab.click(tonnes)
-  expect tab.texts(css(".progress"))[0].starts_with("2 of 4 plots picked.")
+  expect progress(tab).starts_with("2 of 4 plots picked.")
   tab.click(css("#undo"))
-  expect tab.count(css(".pad [aria-pressed=true]")) == 0 and shows_block(tab, [0, 1, 2, 3])
+  expect picked(tab) == 0 and shows_block(tab, [0, 1, 2, 3])
   tab.click(css("#undo"))
   expect shows_block(tab, [0, 1, 8, 9]) and tab.attribute(css("#undo"), "aria-disabled") == "true"
   expect chosen(tab) == ["t/ha"] and verdict(tab).contains("tonnes")
@@ -196,9 +191,8 @@ fn expect_steady_field(tab: BrowserTab, width: Int, height: Int) {
   (field, stage) = (tab.bounding_box(css(".field")), tab.bounding_box(css(".stage")))
   place = caption(tab)
   for unit in [tonnes, bushels] {
-    box = tab.bounding_box(css(".units"))
-    expect 0.0 <= box.x <= F64(width) - box.width and 0.0 <= box.y <= F64(height) - box.height
-    expect not box.overlaps(field)
+    expect_in_window(tab, [".units"], width, height)
+    expect not tab.bounding_box(css(".units")).overlaps(field)
     tab.click(unit)
     wait(100ms)
     expect tab.bounding_box(css(".field")) == field and tab.bounding_box(css(".stage")) == stage
@@ -210,8 +204,7 @@ fn expect_steady_field(tab: BrowserTab, width: Int, height: Int) {
 test "on any screen the switch is in view beside the field, which doesn't move when it's used" {
   set_time_limit(300s)
   (width, height) = each((1280, 800), (390, 800), (844, 390), (320, 568))
-  tab = open_tab("/")
-  tab.set_reduced_motion(true)
+  tab = open_page()
   tab.resize(width, height)
   tab.click("Plant your field")
   expect_steady_field(tab, width, height)
@@ -259,10 +252,6 @@ test "in tonnes, the map, the verdict and the table of five fields are in view t
   go_to(tab, :pool)
   tab.click("5 fields")
   tab.click(tonnes)
-  for part in [".units", ".field", ".verdict", ".summary", ".star-key"] {
-    box = tab.bounding_box(css(part))
-    expect 0.0 <= box.y <= 800.0 - box.height
-  }
-
+  expect_in_window(tab, [".units", ".field", ".verdict", ".summary", ".star-key"], 1280, 800)
   expect not tab.overflows_horizontally(css(".summary"))
 }

@@ -1,5 +1,5 @@
-import test_tabs { css, wait }
-import ../steps { caption, counts, go_to, open_story }
+import test_tabs { css }
+import ../steps { caption, counts, expect_in_window, go_to, open_story, press_all }
 
 with test_tabs
 
@@ -14,10 +14,7 @@ test "the last chapter opens on the pattern being fooled, in view with the dials
     == ["32 plots in a pattern 24% clear and wrong", "Square blocks 0% clear and wrong"]
   expect tab.texts(css("#workshop .rate")).count(rate => rate.ends_with("clear and wrong")) == 4
   expect counts(tab, "#workshop")[..8] == [118, 46, 215, 121, 147, 331, 22, 0]
-  for part in [".dials", "#workshop .layout-tidy"] {
-    box = tab.bounding_box(css(part))
-    expect 0.0 <= box.y <= 800.0 - box.height
-  }
+  expect_in_window(tab, [".dials", "#workshop .layout-tidy"], 1280, 800)
 }
 
 test "a score that has scrolled behind the dials comes out when it gets the focus" {
@@ -27,8 +24,7 @@ test "a score that has scrolled behind the dials comes out when it gets the focu
   title = css("#workshop .layout-squares .title")
   tab.focus(css("#workshop .layout-squares button.right"))
   tab.scroll_by(css(".caption"), 0.0, tab.bounding_box(title).y - 50.0)
-  tab.press("shift+tab")
-  wait(100ms)
+  press_all(tab, "shift+tab")
   dials = tab.bounding_box(css(".dials"))
   expect tab.is_focused(title) and tab.bounding_box(title).y >= dials.y + dials.height
 }
