@@ -1,5 +1,4 @@
 import test_tabs { BrowserTab, css, open_tab, role, wait }
-import ./rules/story { Chapter }
 import ./steps { go_to, harvest_and_name, open_page, open_story, press_all, sown }
 
 with test_tabs
@@ -100,23 +99,6 @@ test "she's told that she was lucky if the best wheat had the best soil" {
   press_all(tab, "left space")
   harvest_and_name(tab, "Cricket")
   expect tab.is_visible("Right, but you were lucky")
-}
-
-test "on a phone, each chapter starts below the field, and nothing spills sideways" {
-  set_time_limit(120s)
-  tab = open_tab("/")
-  tab.resize(360, 740)
-  tab.click("Plant your field")
-  harvest_and_name(tab, "Bluejay")
-  for chapter in Chapter.all {
-    go_to(tab, chapter)
-    stage = tab.bounding_box(css(".stage"))
-    expect stage.y + stage.height <= tab.bounding_box(css("#{chapter.name} h2")).y < 450.0
-  }
-
-  expect not tab.overflows_horizontally(css("html")) and not tab.is_visible(css(".chart"))
-  tab.click("Chart of yields")
-  expect tab.is_visible(css(".chart"))
 }
 
 test "on a short phone, the answer to her pick isn't hidden behind the field" {

@@ -104,6 +104,11 @@ pub fn caption(tab: BrowserTab) -> Text { only_text(tab, ".caption") }
 
 pub fn verdict(tab: BrowserTab) -> Text { only_text(tab, ".verdict") }
 
+pub fn expect_findings(tab: BrowserTab, averages: List<Text>, words: Str) {
+  expect tab.texts(css(".average")) == averages
+  expect verdict(tab) == words
+}
+
 pub fn progress(tab: BrowserTab) -> Text { only_text(tab, ".progress") }
 
 // How many plots her half-drawn block has.

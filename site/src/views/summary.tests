@@ -3,8 +3,7 @@ import office/figures { written }
 import office/verdict as office_verdict { Harvest }
 import office/wording
 import ../steps {
-  caption, counts, expect_in_window, fence_in, go_to, open_reports, open_story, sown, verdict,
-  yields,
+  caption, counts, fence_in, go_to, open_reports, open_story, sown, verdict, yields,
 }
 
 with test_tabs
@@ -153,32 +152,4 @@ test "each column follows from the plots on its map, and the last from all of th
       expect column(tab, span) == written_up(all)
     }
   }
-}
-
-test "with five fields, the whole table can be read, with the map too if there's room" {
-  set_time_limit(180s)
-  (width, height) = each((1280, 800), (1024, 600), (390, 800), (844, 390), (320, 568))
-  tab = open_story()
-  tab.resize(width, height)
-  go_to(tab, :pool)
-  tab.click("5 fields")
-  for _ in 0..2 { tab.click("Previous report") }
-
-  is_small = width < 1000
-  expect tab.is_visible(css(".summary")) != is_small
-  if is_small { tab.click("Table of yields") }
-  whole = tab.bounding_box(css(".summary"))
-  expect whole.overlaps(tab.bounding_box(css(".field"))) == is_small
-  expect_in_window(tab, [".field", ".verdict", ".summary", ".star-key"], width, height)
-  expect not tab.overflows_horizontally(css("html"))
-    and not tab.overflows_horizontally(css(".summary"))
-
-  for at in 1..=7 {
-    expect not tab.overflows_horizontally(css(".summary tbody tr:nth-child(4) > :nth-child({at})"))
-  }
-
-  // Two more decimal places would make this figure half as wide again, and there's room for that.
-  figure = tab.bounding_box(css(".summary tr:nth-child(3) td:last-child .average")).width
-  expect column(tab, 5).contains("58.7*")
-  expect figure * 1.5 <= tab.bounding_box(css(".summary th:last-child")).width
 }

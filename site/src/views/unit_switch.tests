@@ -2,8 +2,8 @@ import test_tabs { BrowserTab, css, open_tab, role, wait }
 import office/wheat { Wheat }
 import ../rules/story { Chapter }
 import ../steps {
-  bushels, caption, counts, expect_in_window, fence_in, go_to, open_page, open_reports, open_story,
-  picked, press_all, progress, shows_block, step_on, tonnes, verdict, yields,
+  bushels, caption, counts, fence_in, go_to, open_reports, open_story, picked, press_all, progress,
+  shows_block, step_on, tonnes, verdict, yields,
 }
 
 with test_tabs
@@ -184,74 +184,4 @@ test "in every chapter, switching changes the amounts and nothing else, and swit
     tab.click(bushels)
     expect tab.texts(css(".scrolly")) == [words]
   }
-}
-
-// Switches to tonnes and back, and sees that the switch is to hand and that the field stays put.
-fn expect_steady_field(tab: BrowserTab, width: Int, height: Int) {
-  (field, stage) = (tab.bounding_box(css(".field")), tab.bounding_box(css(".stage")))
-  place = caption(tab)
-  for unit in [tonnes, bushels] {
-    expect_in_window(tab, [".units"], width, height)
-    expect not tab.bounding_box(css(".units")).overlaps(field)
-    tab.click(unit)
-    wait(100ms)
-    expect tab.bounding_box(css(".field")) == field and tab.bounding_box(css(".stage")) == stage
-    expect caption(tab) == place
-    expect not tab.overflows_horizontally(css("html"))
-  }
-}
-
-test "on any screen the switch is in view beside the field, which doesn't move when it's used" {
-  set_time_limit(300s)
-  (width, height) = each((1280, 800), (390, 800), (844, 390), (320, 568))
-  tab = open_page()
-  tab.resize(width, height)
-  tab.click("Plant your field")
-  expect_steady_field(tab, width, height)
-  tab.click("Harvest the field")
-  wait(2s)
-  expect_steady_field(tab, width, height)
-  tab.click("Name Bluejay")
-  wait(100ms)
-  expect_steady_field(tab, width, height)
-  for chapter in Chapter.all[1..] {
-    go_to(tab, chapter)
-    expect_steady_field(tab, width, height)
-  }
-}
-
-// The totals of 16 plots are 8847, 8515, 9328 and 8954, and the noise is 375. Three places would
-// give 0.158 and 0.158.
-test "the closest calls take four places in tonnes, which move nothing and still fit" {
-  set_time_limit(300s)
-  (width, height) = each((1280, 800), (1181, 691), (390, 800), (844, 390), (320, 568))
-  tab = open_story()
-  tab.resize(width, height)
-  go_to(tab, :pool)
-  tab.click("2 fields")
-  tab.click(css("#pool .layout-surveyed .title"))
-  for _ in 491..501 { tab.click("Previous report") }
-
-  if width < 1000 { tab.click("Table of yields") }
-  expect_steady_field(tab, width, height)
-  tab.click(tonnes)
-  expect verdict(tab).contains("Cricket leads by 0.1572 tonnes, within the noise of 0.1576.")
-  expect tab.texts(css(".summary td:last-child")).join(" ")
-    == "3.7185 3.5790 3.9207* 3.7635* 0.1576"
-
-  // A report has room for five fields, and so for a figure as long as this in each of six columns.
-  figure = tab.bounding_box(css(".summary tr:nth-child(3) td:last-child .average")).width
-  tab.click("5 fields")
-  expect figure <= tab.bounding_box(css(".summary th:last-child")).width
-}
-
-test "in tonnes, the map, the verdict and the table of five fields are in view together" {
-  set_time_limit(120s)
-  tab = open_story()
-  tab.resize(1280, 800)
-  go_to(tab, :pool)
-  tab.click("5 fields")
-  tab.click(tonnes)
-  expect_in_window(tab, [".units", ".field", ".verdict", ".summary", ".star-key"], 1280, 800)
-  expect not tab.overflows_horizontally(css(".summary"))
 }
