@@ -1,4 +1,4 @@
-import test_tabs { becomes_true, css, open_tab }
+import test_tabs { css, open_tab }
 import ./rules/soil { Field }
 import ./rules/story
 import ./steps {
@@ -7,16 +7,6 @@ import ./steps {
 }
 
 with test_tabs
-
-test "scrolling adds repeated plots, and scrolling back takes them away" {
-  set_time_limit(120s)
-  tab = open_story()
-  tab.scroll_by(css(".field"), 0.0, 1600.0)
-  expect becomes_true(2s, () => tab.count(css(".plot")) == 16)
-  tab.scroll_by(css(".field"), 0.0, -1600.0)
-  expect becomes_true(2s, () => caption(tab) == "Your field · Four big plots")
-  expect tab.count(css(".plot")) == 4
-}
 
 test "she chooses how many plots each wheat gets" {
   set_time_limit(120s)

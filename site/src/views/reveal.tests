@@ -1,9 +1,46 @@
-import test_tabs { BrowserTab, css }
+import test_tabs { BrowserTab, css, open_tab }
 import office/unit { Unit }
 import office/wheat { Wheat }
-import ../steps { harvest_and_name, open_page, press_all, verdict }
+import ../steps { harvest_and_name, open_page, open_story, press_all, verdict }
 
 with test_tabs
+
+test "the reveal splits each yield into wheat, soil and luck" {
+  set_time_limit(120s)
+  tab = open_story()
+  expect tab.texts(css("tbody tr")) == [
+    "Amber 60.0 −0.3 −0.4 59.3",
+    "Bluejay 59.0 +7.7 +1.1 67.8",
+    "Cricket 64.0 −4.5 +0.2 59.7",
+    "Damson 59.5 +1.2 −0.7 60.0",
+  ]
+  expect tab.has_text(
+    css(".reckoning"),
+    "Bluejay had the richest ground, which was worth 7.7 bushels",
+  )
+}
+
+test "the reveal answers the pick that she made" {
+  set_time_limit(120s)
+  (pick, headline) = each(
+    ("Amber", "A bold guess, but no"),
+    ("Bluejay", "The field picked that one"),
+    ("Cricket", "Right, against the evidence"),
+  )
+
+  tab = open_tab("/")
+  harvest_and_name(tab, pick)
+  expect tab.is_visible(headline)
+}
+
+test "she's told that she was lucky if the best wheat had the best soil" {
+  set_time_limit(120s)
+  tab = open_tab("/")
+  tab.press_in("Move Cricket", "space")
+  press_all(tab, "left space")
+  harvest_and_name(tab, "Cricket")
+  expect tab.is_visible("Right, but you were lucky")
+}
 
 // A printed figure, in ten thousandths of its unit.
 fn amount_of(figure: Str) -> Int {
